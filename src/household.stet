@@ -1,0 +1,142 @@
+// What a family tells the planner about one month.
+import json { Json }
+import time
+import unicode
+
+pub type Money = Decimal(2)
+pub type Hours = Decimal(2)
+
+// The limit keeps a month of valued time, and its sums, well inside 64 bits.
+pub type Amount = Money where 0 <= it <= 1_000_000_000
+
+// The longest month has 744 hours.
+pub type MonthHours = Hours where 0 <= it <= 744
+pub type TaskHours = Hours where 0 < it <= 744
+pub type Times = Int where 0 <= it <= 744
+
+pub type Name = Text where not it.is_blank(), "can't be blank"
+
+pub data Parent {
+  name: Name,
+  money: Amount,  // The most that the parent puts in. It's spent before any sibling's.
+}
+
+pub data Sibling {
+  name: Name,
+  money: Amount,
+  hours: MonthHours,
+  travel_hours: MonthHours = 0,  // There and back, for each visit.
+}
+
+pub data Bill {
+  name: Name,
+  amount: Amount,
+  paid_by: Name? = none,  // Whose account it's charged to, if not the parent's.
+}
+
+// A visit or an errand, which takes `hours` on each of `times` occasions.
+pub data Task {
+  name: Name,
+  hours: TaskHours,
+  times: Times = 1,
+  remote: Bool = false,        // It needs no travel, as with a phone call.
+  only: List<Name>? = none,    // The siblings who are able to do it, if not all of them.
+  hire_price: Amount? = none,  // For one occasion. Without a price, it can't be hired out.
+  paid_by: Name? = none,       // Whose account the help is charged to, if not the parent's.
+}
+
+pub type Need = bill(Bill) | task(Task)
+
+// Each list of needs has the most important first.
+pub data Household {
+  month: time.YearMonth,
+  hour_value: Amount,
+  parent: Parent,
+  siblings: List<Sibling>,
+  essential: List<Need>,
+  optional: List<Need> = [],
+}
+
+pub Need is Json { tag = :member("type") }
+pub Household is Json
+
+pub type Mistake =
+  | repeated_name(Text)
+  | unknown_payer(need: Text, name: Text)
+  | unknown_sibling(need: Text, name: Text)
+
+pub Mistake is Shown {
+  fn text(self) -> Text {
+    match self {
+      :repeated_name(name) => "two people are named {name}"
+      :unknown_payer(need, name) => "{need} is paid by {name}, who isn't the parent or a sibling"
+      :unknown_sibling(need, name) => "{need} is limited to {name}, who isn't a sibling"
+    }
+  }
+}
+
+// Reads a household from JSON. An unknown field is refused, since a misspelled `travel_hours` would
+// otherwise put someone over their hours.
+pub fn read(source: [u8]) -> Household { json.decode_strict<Household>(source) }
+
+// Fails unless each name stands for exactly one person.
+pub fn Household.check_names(self) {
+  var seen = Set.of([unicode.name_key(@parent.name)])
+  for sibling in @siblings {
+    if not seen.add(unicode.name_key(sibling.name)) { fail Mistake.repeated_name(sibling.name) }
+  }
+
+  for need in @needs() {
+    if need.paid_by() is some(name) and name != @parent.name and not @has_sibling(name) {
+      fail Mistake.unknown_payer(need.name(), name)
+    }
+
+    if need is :task(task) and task.only is some(names) {
+      for name in names {
+        if not @has_sibling(name) { fail Mistake.unknown_sibling(task.name, name) }
+      }
+    }
+  }
+}
+
+fn Household.has_sibling(self, name: Str) -> Bool { @siblings.any(sibling => sibling.name == name) }
+
+// Every need, from the most important to the least.
+pub fn Household.needs(self) -> List<Need> { @essential + @optional }
+
+pub fn Need.name(self) -> Text {
+  match self {
+    :bill(bill) => bill.name
+    :task(task) => task.name
+  }
+}
+
+// A bill comes up once in the month.
+pub fn Need.times(self) -> Times {
+  match self {
+    :bill(_) => 1
+    :task(task) => task.times
+  }
+}
+
+// The money that covers one occasion, or none if money can't.
+pub fn Need.price(self) -> Amount? {
+  match self {
+    :bill(bill) => bill.amount
+    :task(task) => task.hire_price
+  }
+}
+
+pub fn Need.paid_by(self) -> Name? {
+  match self {
+    :bill(bill) => bill.paid_by
+    :task(task) => task.paid_by
+  }
+}
+
+// The time that one occasion takes this sibling, with travel, or none if they can't do it.
+pub fn Need.hours_for(self, sibling: Sibling) -> Hours? {
+  :task(task) = self else return none
+  if task.only is some(names) and not names.has(sibling.name) { return none }
+  if task.remote { task.hours } else { task.hours + sibling.travel_hours }
+}

@@ -1,0 +1,33 @@
+// Short ways to write a household in a test.
+import time
+import ./household { Amount, Bill, Household, MonthHours, Name, Need, Parent, Sibling, Task }
+import ./household { TaskHours, Times }
+
+pub fn sibling(name: Name, money: Amount, hours: MonthHours, travel: MonthHours = 0) -> Sibling {
+  Sibling { name, money, hours, travel_hours: travel }
+}
+
+pub fn bill(name: Name, amount: Amount, paid_by: Name? = none) -> Need {
+  :bill(Bill { name, amount, paid_by })
+}
+
+pub fn task(name: Name, hours: TaskHours, times: Times = 1, hire: Amount? = none) -> Need {
+  :task(Task { name, hours, times, hire_price: hire })
+}
+
+// An hour is worth 20.00, and the parent is named Mom.
+pub fn family(
+  siblings: List<Sibling>,
+  essential: List<Need>,
+  optional: List<Need> = [],
+  parent_money: Amount = 0,
+) -> Household {
+  Household {
+    month: time.YearMonth { year: 2027, month: 2 },
+    hour_value: 20,
+    parent: Parent { name: "Mom", money: parent_money },
+    siblings,
+    essential,
+    optional,
+  }
+}
