@@ -1,0 +1,61 @@
+import random
+
+const plenty = 100_000_000
+
+// Tries every source for every occasion.
+fn can_fit(occasions: [List<Size?>], rooms: [Int]) -> Bool {
+  [costs, ..] = occasions else return true
+  for source, cost in costs {
+    var after = copy rooms
+    after[source] -= cost else continue
+    if after[source] >= 0 and can_fit(occasions[1..], after) { return true }
+  }
+
+  false
+}
+
+fn expect_valid(jobs: [Job], rooms: [Size], counts: Counts) {
+  var used = List.filled(rooms.size, 0)
+  for at, job in jobs {
+    expect counts[at].sum() == job.times
+    for source, count in counts[at] {
+      if count > 0 {
+        used[source] += count * (job.costs[source] else panic("it can't go there"))
+      }
+    }
+  }
+
+  for source, room in rooms { expect used[source] <= room }
+}
+
+test "the search finds a way exactly when trying everything does" {
+  var rng = random.new(1), found = 0
+  for _ in 0..3000 {
+    rooms = List.filled_by(rng.between(1, 4), _ => Size(rng.below(25)))
+    jobs = List.filled_by(rng.between(1, 5), _ => Job {
+      times: rng.below(4),
+      costs: rooms.map(_ => if rng.chance(0.2) { none } else { some(Size(rng.below(12))) }),
+    })
+
+    occasions = jobs.flat_map(job => List.filled(job.times, job.costs))
+    outcome = search(jobs, rooms, plenty)
+    if can_fit(occasions, rooms) {
+      :found(counts) = outcome else panic("a way was missed")
+      expect_valid(jobs, rooms, counts)
+      found += 1
+    } else {
+      expect outcome == :impossible
+    }
+  }
+
+  expect 1000 < found < 2500  // Both answers are well represented.
+}
+
+test "a tight fit is found where the largest-first rule fails" {
+  jobs = [Job { times: 2, costs: [3, 3, none] }, Job { times: 4, costs: [2, 2, none] }]
+  expect search(jobs, [7, 7, 0], plenty) == :found([[1, 1, 0], [2, 2, 0]])
+}
+
+test "a search that runs out of effort doesn't call the jobs impossible" {
+  expect search([Job { times: 2, costs: [3, 3, none] }], [3, 3, 0], 1) == :gave_up
+}
