@@ -1,0 +1,100 @@
+// The jobs that have been taken on so far, and where each occasion goes.
+import ./household { Need, Sibling }
+import ./packing { Counts, Job }
+
+// The sources are each sibling's time, in hundredths of an hour, and then the purse, in cents.
+pub type Rota {
+  pub readonly limits: List<Size>,
+  pub readonly used: List<Size>,
+  pub readonly jobs: List<Job> = [],  // Each counts only the occasions that are covered.
+  pub readonly counts: Counts = [],
+}
+
+// Whether all of a job was taken on, and if not, whether the rest is known not to fit.
+pub type Fit = all_fit | no_room | gave_up
+
+pub fn job_for(need: Need, siblings: [Sibling]) -> Job {
+  var costs = siblings.map(sibling => need.hours_for(sibling).map(hours => Size(hours.units)))
+  costs.push(need.price().map(price => Size(price.units)))
+  Job { times: need.times(), costs }
+}
+
+pub fn Rota.new(siblings: [Sibling], cents: Size) -> Rota {
+  var limits = siblings.map(sibling => Size(sibling.hours.units))
+  limits.push(cents)
+  Rota { limits, used: List.filled(limits.size, Size(0)) }
+}
+
+pub fn Rota.purse(self) -> Size { @limits.size - 1 }
+
+pub fn Rota.room(self, source: Size) -> Size { @limits[source] - @used[source] }
+
+// Takes on as many of the job's occasions as can fit. Earlier jobs may be moved to make room, but
+// they're never dropped.
+pub fn Rota.add(edit self, job: Job, effort: Int) -> Fit {
+  at = @jobs.size
+  @jobs.push(Job { ..job, times: 0 })
+  @counts.push(List.filled(@limits.size, Size(0)))
+  @fill_gaps(at, job.times)
+
+  // Bisects between what's covered and the fewest occasions that are known to be too many.
+  var too_many = job.times + 1, fit = Fit.all_fit
+  while @jobs[at].times + 1 < too_many {
+    times = if fit is :all_fit { job.times } else { (@jobs[at].times + too_many) / 2 }
+    var wanted = copy @jobs
+    wanted[at].times = times
+    match packing.search(wanted, @limits, effort) {
+      :found(counts) => @adopt(counts)
+      :impossible => {
+        too_many = times
+        fit = :no_room
+      }
+      :gave_up => {
+        too_many = times
+        fit = :gave_up
+      }
+    }
+  }
+
+  fit
+}
+
+// Rearranges the jobs to spend as little as the search can find, and allows no more from then on.
+pub fn Rota.hold_money(edit self, effort: Int) {
+  purse = @purse()
+  var least = 0
+  while least < @used[purse] {
+    var limits = copy @limits
+    limits[purse] = (least + @used[purse]) / 2
+    match packing.search(@jobs, limits, effort) {
+      :found(counts) => @adopt(counts)
+      :impossible | :gave_up => least = limits[purse] + 1
+    }
+  }
+
+  @limits[purse] = @used[purse]
+}
+
+// Takes on what fits without moving anything, which is all that most months need.
+fn Rota.fill_gaps(edit self, job: Size, wanted: Size) {
+  for source in 0..@limits.size {
+    count = @jobs[job].most_that_fit(source, @room(source), wanted - @jobs[job].times)
+    if count > 0 { @put(job, source, count) }
+  }
+}
+
+// A negative count takes occasions away.
+fn Rota.put(edit self, job: Size, source: Size, count: Int) {
+  @counts[job][source] += count
+  @jobs[job].times += count
+  @used[source] += count * @jobs[job].cost(source)
+}
+
+fn Rota.adopt(edit self, counts: Counts) {
+  for job, row in counts {
+    for source, count in row {
+      change = count - @counts[job][source]
+      if change != 0 { @put(job, source, change) }
+    }
+  }
+}
