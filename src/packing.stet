@@ -3,6 +3,12 @@
 //
 // This is bin packing, so an exact answer can take very long. The search is exact until it has
 // spent the effort that it's allowed, and then it says that it gave up.
+import ./prices
+
+// Prices are tuned at length before the search, and a little more before each job. These numbers
+// gave up least often on random families of three to eight siblings.
+const first_tuning = prices.Tuning { rounds: 200, step: 0.5 }
+const later_tuning = prices.Tuning { rounds: 12, step: 0.1 }
 
 pub data Job {
   times: Size,
@@ -38,7 +44,8 @@ pub fn search(jobs: [Job], rooms: [Size], effort: Int) -> Outcome {
 
   // Large jobs go first, since small ones can fill the gaps that they leave.
   open.sort_by(at => -jobs[at].least_time())
-  is_found = state.place_all(open) catch _ { return :gave_up }
+  start = prices.tune(prices.even(state.rooms), jobs, open, state.rooms, first_tuning)
+  is_found = state.place_all(open, start.per_unit) catch _ { return :gave_up }
   if is_found { :found(state.counts) } else { :impossible }
 }
 
@@ -97,39 +104,89 @@ fn Search.try_put(edit self, job: Size, source: Size, count: Size) -> Bool {
   true
 }
 
-// Places all of the open jobs, or returns false and leaves the counts as they were.
-fn Search.place_all(edit self, open: [Size]) -> Bool {
+// Places all of the open jobs, or returns false and leaves the counts as they were. `guess` is
+// the prices that suited the position before this one.
+fn Search.place_all(edit self, open: [Size], guess: [F64]) -> Bool {
   [job, ..] = open else return true
   @spend(open.size * @rooms.size)
 
-  money = @rooms[@rooms.size - 1]
-  var position = copy @rooms[..@rooms.size - 1]
+  rooms = @usable_rooms(open)
+  money = rooms[rooms.size - 1]
+  var position = copy rooms[..rooms.size - 1]
   position.push(open.size)
   if @dead_ends.get(position) is some(failed_with) and money <= failed_with { return false }
 
-  sources = @jobs[job].sources_within(@rooms)
-  if @spread(open, @jobs[job].times, sources) { return true }
+  @spend(later_tuning.rounds * open.size * rooms.size)
+  tuned = prices.tune(guess, @jobs, open, rooms, later_tuning)
+  if tuned.slack >= 0.0 {
+    choices = @jobs[job].choices(rooms, tuned.per_unit)
+    if @spread(open, @jobs[job].times, choices, tuned.per_unit, tuned.slack) { return true }
+  }
 
   @dead_ends[position] = money
   false
 }
 
-// Tries each way to spread `left` occasions of the first open job over `sources`, and then to place
-// the other jobs.
-fn Search.spread(edit self, open: [Size], left: Size, sources: [Size]) -> Bool {
+// Leaves out the room that the open jobs couldn't use, so that more positions turn out the same.
+fn Search.usable_rooms(self, open: [Size]) -> List<Int> {
+  List.filled_by(@rooms.size, source => {
+    room = @rooms[source]
+    var step = 0, wanted = 0
+    for job in open {
+      if @jobs[job].costs[source] is some(cost) and cost <= room {
+        step = step.gcd(cost)
+        wanted = min(room, wanted + cost * @jobs[job].times)
+      }
+    }
+
+    if step == 0 { 0 } else { wanted - wanted % step }
+  })
+}
+
+// A source for a job, and how much dearer one occasion is there than in its cheapest source.
+data Choice { source: Size, waste: F64 }
+
+// The cheapest comes first.
+fn Job.choices(self, rooms: [Int], per_unit: [F64]) -> List<Choice> {
+  var choices = @sources_within(rooms)
+    .map(source => Choice { source, waste: F64(@cost(source)) * per_unit[source] })
+
+  choices.sort_by(choice => choice.waste)
+  cheapest = choices[0].waste
+  for edit choice in choices { choice.waste -= cheapest }
+  choices
+}
+
+// Tries each way to spread `left` occasions of the first open job over `choices` that wastes no
+// more than `slack`, and then to place the other jobs.
+fn Search.spread(
+  edit self,
+  open: [Size],
+  left: Size,
+  choices: [Choice],
+  per_unit: [F64],
+  slack: F64,
+) -> Bool {
   max_depth 2000  // A search that would outgrow the stack gives up.
 
-  if left == 0 { return @place_all(open[1..]) }
+  if left == 0 { return @place_all(open[1..], per_unit) }
 
   job = open[0]
-  for at, source in sources {
-    @spend(sources.size)
-    later = sources[at + 1..]
-    fit_later = later.sum(other => @jobs[job].most_that_fit(other, @rooms[other], left))
+  for at, choice in choices {
+    @spend(choices.size)
+    if choice.waste * F64(left) > slack { break }
+
+    source = choice.source
+    later = choices[at + 1..]
+    fit_later =
+      later.sum(other => @jobs[job].most_that_fit(other.source, @rooms[other.source], left))
     most = @jobs[job].most_that_fit(source, @rooms[source], left)
     for count in reverse max(left - fit_later, 1)..most + 1 {
       @put(job, source, count)
-      if @spread(open, left - count, later) { return true }
+      if @spread(open, left - count, later, per_unit, slack - choice.waste * F64(count)) {
+        return true
+      }
+
       @put(job, source, -count)
     }
   }

@@ -59,3 +59,28 @@ test "a tight fit is found where the largest-first rule fails" {
 test "a search that runs out of effort doesn't call the jobs impossible" {
   expect search([Job { times: 2, costs: [3, 3, none] }], [3, 3, 0], 1) == :gave_up
 }
+
+// A month's visits for four siblings, who live 0, 0.5, 1 and 2 hours away.
+fn visits() -> List<Job> {
+  [(75, 28), (100, 12), (150, 8), (200, 8), (250, 4), (300, 4)].map(((hours, times)) => Job {
+    times,
+    costs: [Size(hours), Size(hours + 50), Size(hours + 100), Size(hours + 200), none],
+  })
+}
+
+test "a month of 64 visits takes little effort, whether it fits or not" {
+  var fits = 0
+  for hours in 2000..4000 by 25 {
+    rooms: List<Size> = [hours, hours, hours, hours, 0]
+    match search(visits(), rooms, 2_000_000) {
+      :found(counts) => {
+        expect_valid(visits(), rooms, counts)
+        fits += 1
+      }
+      :impossible => expect fits == 0  // More hours never make it harder.
+      :gave_up => panic("it gave up at {hours}")
+    }
+  }
+
+  expect 0 < fits < 80
+}
