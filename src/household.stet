@@ -140,3 +140,16 @@ pub fn Need.hours_for(self, sibling: Sibling) -> Hours? {
   if task.only is some(names) and not names.has(sibling.name) { return none }
   if task.remote { task.hours } else { task.hours + sibling.travel_hours }
 }
+
+// What these hours are worth, to the nearest cent.
+pub fn value_of(hours: MonthHours, hour_value: Amount) -> Money {
+  claim -50 < result.units * 100 - hours.units * hour_value.units <= 50
+
+  Money.units((hours.units * hour_value.units + 50) / 100)
+}
+
+// The worth of all that a sibling can spare, in money and time.
+pub fn Sibling.capacity(self, hour_value: Amount) -> Money { @money + value_of(@hours, hour_value) }
+
+// All of the money that was offered.
+pub fn Household.funds(self) -> Money { @parent.money + @siblings.sum(sibling => sibling.money) }

@@ -1,0 +1,73 @@
+// Works out what each person gives, from the month's spending and each sibling's hours.
+import ./cash { Stake }
+import ./household { Household, Hours, Money, MonthHours, Sibling, value_of }
+
+pub data Share {
+  name: Text,
+  cash: Money,
+  hours: MonthHours,  // These include travel.
+  time_credit: Money,
+  capacity: Money,  // The worth of all the money and time that they offered.
+}
+
+// The siblings are in the household's order.
+pub data Shares { parent: Money, siblings: List<Share> }
+
+pub fn Share.burden(self) -> Money { @cash + @time_credit }
+
+// Whether this share is within the sibling's offer, and values their time as agreed.
+pub spec fn Share.suits(self, sibling: Sibling, family: Household) -> Bool {
+  @name == sibling.name
+    and 0 <= @cash <= sibling.money
+    and @hours <= sibling.hours
+    and @time_credit == value_of(@hours, family.hour_value)
+    and @capacity == sibling.money + value_of(sibling.hours, family.hour_value)
+}
+
+// Whether the burden is no larger a part of the capacity than `other`'s, give or take a cent each.
+pub spec fn Share.is_no_heavier_than(self, other: Share) -> Bool {
+  (@cash.units + @time_credit.units - 1) * other.capacity.units
+    <= (other.cash.units + other.time_credit.units + 1) * @capacity.units
+}
+
+// Whether nobody pays cash while a sibling who has money left carries a lighter load.
+pub spec fn is_even(shares: [Share], siblings: [Sibling]) -> Bool {
+  shares.size == siblings.size and every i in 0..shares.size {
+    every j in 0..shares.size {
+      if shares[i].cash > 0 and shares[j].cash < siblings[j].money {
+        shares[i].is_no_heavier_than(shares[j])
+      }
+    }
+  }
+}
+
+pub fn divide(family: Household, spent: Money, hours: [Hours]) -> Shares {
+  require spent >= 0, hours.size == family.siblings.size
+  require every i in 0..hours.size { 0 <= hours[i] <= family.siblings[i].hours }
+  claim result.parent == min(spent, family.parent.money)
+  claim result.parent + result.siblings.sum(share => share.cash) == spent
+  claim result.siblings.size == hours.size
+  claim every i in 0..hours.size {
+    result.siblings[i].hours == hours[i] and result.siblings[i].suits(family.siblings[i], family)
+  }
+
+  claim is_even(result.siblings, family.siblings)
+
+  stakes = List.filled_by(hours.size, i => Stake {
+    money: family.siblings[i].money.units,
+    credit: value_of(hours[i], family.hour_value).units,
+    capacity: family.siblings[i].capacity(family.hour_value).units,
+  })
+
+  parent = min(spent, family.parent.money)
+  cents = cash.split((spent - parent).units, stakes)
+  siblings = List.filled_by(hours.size, i => Share {
+    name: family.siblings[i].name,
+    cash: Money.units(cents[i]),
+    hours: hours[i],
+    time_credit: Money.units(stakes[i].credit),
+    capacity: Money.units(stakes[i].capacity),
+  })
+
+  Shares { parent, siblings }
+}
