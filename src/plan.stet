@@ -1,0 +1,80 @@
+// The library's entry point: `plan.make(household)` returns the month's plan.
+import ./cover
+import ./coverage { Coverage, rows_of, total_cost, total_hours }
+import ./household { Household, Money }
+import ./shares { Share }
+
+// The effort allowed for each search. This much takes a few tenths of a second.
+pub const default_effort = 50_000_000
+
+pub data Plan {
+  coverage: List<Coverage>,  // A row for each essential need, and then for each optional one.
+  parent_cash: Money,
+  shares: List<Share>,  // One for each sibling, in the household's order.
+}
+
+pub fn Plan.uncovered(self) -> List<Coverage> { @coverage.filter(row => row.uncovered > 0) }
+
+// Fails with a `household.Mistake` if a name doesn't stand for exactly one person.
+pub fn make(family: Household, effort: Size = default_effort) -> Plan {
+  // Nobody is asked for more money or hours than they offered, and only turns earn time credit.
+  claim if succeeds {
+    0 <= result.parent_cash <= family.parent.money
+      and result.shares.size == family.siblings.size
+      and every at in 0..family.siblings.size {
+        result.shares[at].suits(family.siblings[at], family)
+          and result.shares[at].hours.units
+            == result.coverage.sum(row => row.hundredths_taken(family.siblings[at], at))
+      }
+  }
+
+  // Contributions equal the covered bills and hired help, to the cent.
+  claim if succeeds {
+    result.parent_cash.units + result.shares.sum(share => share.cash.units)
+      == result.coverage.sum(row => row.cents_billed())
+  }
+
+  // No occasion is both done and paid for, and none goes missing.
+  claim if succeeds {
+    result.coverage.size == family.needs().size and every i in 0..family.needs().size {
+      result.coverage[i].accounts_for(family.needs()[i], family.siblings)
+    }
+  }
+
+  // The parent's money goes first, and the rest is split as evenly as cash can split it.
+  claim if succeeds {
+    result.parent_cash.units
+      == min(result.coverage.sum(row => row.cents_billed()), family.parent.money.units)
+  }
+
+  claim if succeeds { shares.is_even(result.shares, family.siblings) }
+
+  // Each essential need is covered just as fully as it would be with no optional needs.
+  claim if succeeds {
+    every i in 0..family.essential.size {
+      family.essential[i].times() - result.coverage[i].uncovered
+        == cover.essentials(
+          family.essential,
+          family.siblings,
+          family.funds().units,
+          effort,
+        ).rota.jobs[i].times
+    }
+  }
+
+  family.check_names()
+  essential = cover.essentials(family.essential, family.siblings, family.funds().units, effort)
+  var whole = copy essential
+  whole.add_optional(family, effort)
+
+  rows = rows_of(whole, family.needs(), family.siblings)
+  for i, need in family.essential {
+    if need.times() - rows[i].uncovered != essential.rota.jobs[i].times {
+      panic("{need.name()} was displaced")
+    }
+  }
+
+  hours = List.filled_by(family.siblings.size, at => total_hours(rows, family.siblings[at], at))
+  divided = shares.divide(family, total_cost(rows), hours)
+  Plan { coverage: rows, parent_cash: divided.parent, shares: divided.siblings }
+}

@@ -1,0 +1,151 @@
+import random
+import ./household { Amount, Bill, Hours, Mistake, Name, Need, Task }
+import ./samples { bill, family, sibling, task }
+
+test "a family with no siblings or no needs has a plan" {
+  expect make(family([], [])).coverage.is_empty()
+  expect make(family([], [bill("Rent", 5), bill("Gas", 5)], parent_money: 7)).parent_cash == 5
+  expect make(family([sibling("Ann", 0, 0)], [task("Visit", 1, 0)])).uncovered().is_empty()
+}
+
+test "a mistaken name is refused" {
+  expect make(family([], [bill("Rent", 5, paid_by: "Bo")])) fails Mistake.unknown_payer(
+    "Rent",
+    "Bo",
+  )
+}
+
+test "an optional visit may move an essential one, which stays covered" {
+  call = Need.task(Task { name: "Call", hours: 2, only: ["Ann"] })
+  made = make(family([sibling("Ann", 0, 2), sibling("Ben", 0, 2)], [task("Shop", 2)], [call]))
+  expect made.coverage.map(row => row.turns) == [[0, 1], [1, 0]]
+}
+
+// A small family whose money and hours are often just enough, or just too little.
+fn small_family(edit rng: random.Rng) -> Household {
+  names: List<Name> = ["Ann", "Ben", "Cy"]
+  count = rng.below(4)
+  siblings = List.filled_by(
+    count,
+    at => sibling(
+      names[at],
+      Money.units(rng.below(4) * rng.below(3000)),
+      Hours.units(50 * rng.below(14)),
+      travel: Hours.units(50 * rng.below(3)),
+    ),
+  )
+
+  essential = List.filled_by(rng.below(5), _ => small_need(edit rng, names[..count]))
+  optional = List.filled_by(rng.below(3), _ => small_need(edit rng, names[..count]))
+  home = family(siblings, essential, optional, Money.units(rng.below(2) * rng.below(5000)))
+  Household { ..home, hour_value: Money.units(rng.below(4) * 1111) }
+}
+
+fn small_need(edit rng: random.Rng, names: [Name]) -> Need {
+  price: Amount = Money.units(rng.below(8) * 499)
+  paid_by = if rng.chance(0.5) { rng.choice(names) } else { none }
+  if rng.chance(0.3) { return :bill(Bill { name: "Bill", amount: price, paid_by }) }
+
+  :task(Task {
+    name: "Task",
+    hours: Hours.units(50 + 50 * rng.below(5)),
+    times: rng.below(4),
+    remote: rng.chance(0.2),
+    only: if rng.chance(0.3) { some(names.filter(_ => rng.chance(0.5))) } else { none },
+    hire_price: if rng.chance(0.6) { price } else { none },
+    paid_by,
+  })
+}
+
+// The model keeps every state that the needs so far could leave, and calls none of the planner.
+data Left { hours: List<Hours>, money: Money }
+
+fn after_one(need: Need, home: Household, states: Set<Left>, may_spend: Bool) -> Set<Left> {
+  price = match need {
+    :bill(owed) => some(owed.amount)
+    :task(chore) => chore.hire_price
+  }
+
+  var next = Set<Left>()
+  for left in states {
+    if price is some(amount) and amount <= left.money and (may_spend or amount == 0) {
+      _ = next.add(Left { ..left, money: left.money - amount })
+    }
+
+    :task(chore) = need else continue
+    for at, person in home.siblings {
+      if chore.only is some(names) and not names.has(person.name) { continue }
+      var after = left
+      after.hours[at] -= chore.hours
+      if not chore.remote { after.hours[at] -= person.travel_hours }
+      if after.hours[at] >= 0 { _ = next.add(after) }
+    }
+  }
+
+  next
+}
+
+// Covers what it can of a need, and returns how many occasions are left uncovered.
+fn model_cover(need: Need, home: Household, edit states: Set<Left>, may_spend: Bool) -> Int {
+  var uncovered = if need is :task(chore) { Int(chore.times) } else { 1 }
+  while uncovered > 0 {
+    next = after_one(need, home, states, may_spend)
+    if next.is_empty() { break }
+    states = next
+    uncovered -= 1
+  }
+
+  uncovered
+}
+
+fn model_uncovered(home: Household) -> List<Int> {
+  var money: Money = home.parent.money
+  for person in home.siblings { money += person.money }
+
+  var states = Set.of([Left { hours: home.siblings.map(person => Hours(person.hours)), money }])
+  var uncovered = List<Int>(), may_spend = true
+  for need in home.essential {
+    short = model_cover(need, home, edit states, true)
+    uncovered.push(short)
+    if short > 0 and (need is :bill(_) or need is :task(Task { hire_price: some(_), .. })) {
+      may_spend = false
+    }
+  }
+
+  // Money that's held is the most that could be left over, and none of it can be touched.
+  if not may_spend {
+    most = states.map(left => left.money).max() else panic("there's always a state")
+    states.retain(left => left.money == most)
+  }
+
+  for need in home.optional {
+    uncovered.push(model_cover(need, home, edit states, may_spend))
+  }
+
+  uncovered
+}
+
+test "a need is uncovered only if no arrangement fits it in beside the needs before it" {
+  var rng = random.new(1), short = 0
+  for _ in 0..3000 {
+    home = small_family(edit rng)
+    made = make(home)
+    expect made.coverage.map(row => Int(row.uncovered)) == model_uncovered(home)
+    for row in made.coverage { expect (row.reason is none) == (row.uncovered == 0) }
+    if not made.uncovered().is_empty() { short += 1 }
+  }
+
+  expect 1000 < short < 2500  // Both kinds of month are well represented.
+}
+
+test "optional needs never change what's essential, even when the search gives up" {
+  var rng = random.new(2)
+  for _ in 0..2000 {
+    home = small_family(edit rng)
+    effort = rng.below(300)
+    whole = make(home, effort)
+    for i, row in make(Household { ..home, optional: [] }, effort).coverage {
+      expect whole.coverage[i].uncovered == row.uncovered
+    }
+  }
+}
