@@ -36,6 +36,18 @@ pub fn total_cost(rows: [Coverage]) -> Money {
   total
 }
 
+// What's charged to this person's account, before anyone settles up.
+pub fn total_charged(rows: [Coverage], name: Text, parent: Text) -> Money {
+  claim result.units == rows.sum(row => row.cents_charged(name, parent))
+
+  var total: Money = 0
+  for row in rows {
+    if (row.need.paid_by() else parent) == name { total += row.cost() }
+  }
+
+  total
+}
+
 pub fn total_hours(rows: [Coverage], sibling: Sibling, at: Size) -> Hours {
   claim result.units == rows.sum(row => row.hundredths_taken(sibling, at))
 
@@ -50,6 +62,16 @@ pub spec fn Coverage.cents_billed(self) -> Int {
     :bill(bill) => bill.amount.units * @paid
     :task(task) => if task.hire_price is some(price) { price.units * @paid } else { 0 }
   }
+}
+
+pub spec fn Coverage.cents_charged(self, name: Text, parent: Text) -> Int {
+  paid_by = match @need {
+    :bill(bill) => bill.paid_by
+    :task(task) => task.paid_by
+  }
+
+  is_theirs = if paid_by is some(payer) { payer == name } else { name == parent }
+  if is_theirs { @cents_billed() } else { 0 }
 }
 
 pub spec fn Coverage.hundredths_taken(self, sibling: Sibling, at: Int) -> Int {

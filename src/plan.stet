@@ -1,8 +1,9 @@
 // The library's entry point: `plan.make(household)` returns the month's plan.
 import ./cover
-import ./coverage { Coverage, rows_of, total_cost, total_hours }
+import ./coverage { Coverage, rows_of, total_charged, total_cost, total_hours }
 import ./household { Household, Money }
-import ./shares { Share }
+import ./settle { Debt, Payment }
+import ./shares { Share, Shares }
 
 // The effort allowed for each search. This much takes a few tenths of a second.
 pub const default_effort = 50_000_000
@@ -10,7 +11,8 @@ pub const default_effort = 50_000_000
 pub data Plan {
   coverage: List<Coverage>,  // A row for each essential need, and then for each optional one.
   parent_cash: Money,
-  shares: List<Share>,  // One for each sibling, in the household's order.
+  shares: List<Share>,      // One for each sibling, in the household's order.
+  payments: List<Payment>,  // These leave everyone out of pocket by just their own cash share.
 }
 
 pub fn Plan.uncovered(self) -> List<Coverage> { @coverage.filter(row => row.uncovered > 0) }
@@ -62,6 +64,15 @@ pub fn make(family: Household, effort: Size = default_effort) -> Plan {
     }
   }
 
+  // After the payments, everyone is out of pocket by exactly their contribution.
+  claim if succeeds {
+    out_of_pocket(family.parent.name, result.coverage, result.payments, family)
+        == result.parent_cash.units
+      and every share in result.shares {
+        out_of_pocket(share.name, result.coverage, result.payments, family) == share.cash.units
+      }
+  }
+
   family.check_names()
   essential = cover.essentials(family.essential, family.siblings, family.funds().units, effort)
   var whole = copy essential
@@ -76,5 +87,27 @@ pub fn make(family: Household, effort: Size = default_effort) -> Plan {
 
   hours = List.filled_by(family.siblings.size, at => total_hours(rows, family.siblings[at], at))
   divided = shares.divide(family, total_cost(rows), hours)
-  Plan { coverage: rows, parent_cash: divided.parent, shares: divided.siblings }
+  payments = settle_up(family, rows, divided)
+  Plan { coverage: rows, parent_cash: divided.parent, shares: divided.siblings, payments }
+}
+
+fn settle_up(family: Household, rows: [Coverage], divided: Shares) -> List<Payment> {
+  claim out_of_pocket(family.parent.name, rows, result, family) == divided.parent.units
+  claim every share in divided.siblings {
+    out_of_pocket(share.name, rows, result, family) == share.cash.units
+  }
+
+  parent = family.parent.name
+  var debts = divided.siblings.map(share => Debt {
+    name: share.name,
+    owes: share.cash - total_charged(rows, share.name, parent),
+  })
+
+  debts.push(Debt { name: parent, owes: divided.parent - total_charged(rows, parent, parent) })
+  settle.payments_for(debts)
+}
+
+// The cents that leave a person's account over the month, less those that come into it.
+spec fn out_of_pocket(name: Text, rows: [Coverage], payments: [Payment], family: Household) -> Int {
+  rows.sum(row => row.cents_charged(name, family.parent.name)) + settle.net_sent(payments, name)
 }

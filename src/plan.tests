@@ -21,6 +21,27 @@ test "an optional visit may move an essential one, which stays covered" {
   expect made.coverage.map(row => row.turns) == [[0, 1], [1, 0]]
 }
 
+test "siblings repay whoever the bills are charged to" {
+  made = make(
+    family(
+      [sibling("Ann", 500, 0), sibling("Ben", 500, 0)],
+      [bill("Rent", 300), bill("Pills", 200, paid_by: "Ann"), bill("Roof", 9000, paid_by: "Ben")],
+      parent_money: 200,
+    )
+  )
+
+  expect made.payments == [
+    Payment { from: "Ben", to: "Mom", amount: 100 },
+    Payment { from: "Ben", to: "Ann", amount: 50 },
+  ]
+}
+
+test "the parent repays a sibling who paid for hired help" {
+  lawn = Need.task(Task { name: "Lawn", hours: 1, times: 2, hire_price: 30, paid_by: "Ann" })
+  made = make(family([sibling("Ann", 0, 0)], [lawn], parent_money: 100))
+  expect made.payments == [Payment { from: "Mom", to: "Ann", amount: 60 }]
+}
+
 // A small family whose money and hours are often just enough, or just too little.
 fn small_family(edit rng: random.Rng) -> Household {
   names: List<Name> = ["Ann", "Ben", "Cy"]

@@ -1,40 +1,58 @@
 // Finds the payments that clear what a group of people owe each other.
+import ./household { Money }
 
-// People are numbered by their place in the list of debts.
-pub data Transfer { from: Size, to: Size, cents: Size }
+// `owes` is negative for someone who is owed.
+pub data Debt { name: Text, owes: Money }
 
-// What a person sends, less what they receive.
-pub spec fn net_sent(transfers: [Transfer], person: Int) -> Int {
-  transfers.sum(t => if t.from == person { t.cents } else { 0 })
-    - transfers.sum(t => if t.to == person { t.cents } else { 0 })
+pub data Payment { from: Text, to: Text, amount: Money }
+
+// The cents that a person sends, less those that they receive.
+pub spec fn net_sent(payments: [Payment], name: Text) -> Int {
+  payments.sum(p => if p.from == name { p.amount.units } else { 0 })
+    - payments.sum(p => if p.to == name { p.amount.units } else { 0 })
 }
 
-// A debt is in cents, and is negative for someone who is owed. Each transfer clears at least one
-// person, so there are fewer transfers than people.
-pub fn transfers_for(debts: [Int]) -> List<Transfer> {
-  require debts.sum() == 0
-  claim every person in 0..debts.size { net_sent(result, person) == debts[person] }
-
-  // Money only goes from someone who owes to someone who is owed, so nobody passes any on.
-  claim every t in result {
-    t.cents > 0 and t.from < debts.size and t.to < debts.size and debts[t.to] < 0 < debts[t.from]
+// Each payment clears at least one person, so there are fewer payments than people.
+pub fn payments_for(debts: [Debt]) -> List<Payment> {
+  require debts.sum(debt => debt.owes.units) == 0
+  require every i in 0..debts.size {
+    every j in 0..i { debts[i].name != debts[j].name }
   }
 
-  var transfers = List<Transfer>(), left = copy debts
+  claim every debt in debts { net_sent(result, debt.name) == debt.owes.units }
+
+  // Money only goes from someone who owes to someone who is owed, so nobody passes any on.
+  claim every payment in result {
+    payment.amount > 0
+      and debts.any(debt => debt.name == payment.from and debt.owes > 0)
+      and debts.any(debt => debt.name == payment.to and debt.owes < 0)
+  }
+
+  var payments = List<Payment>(), left = debts.map(debt => debt.owes.units)
   loop {
     invariant left.size == debts.size and left.sum() == 0
-    invariant every i in 0..debts.size { net_sent(transfers, i) + left[i] == debts[i] }
-    invariant every i in 0..debts.size { min(debts[i], 0) <= left[i] <= max(debts[i], 0) }
+    invariant every i in 0..debts.size {
+      net_sent(payments, debts[i].name) + left[i] == debts[i].owes.units
+    }
 
-    from = left.find_max_by(debt => debt) else break
-    to = left.find_min_by(debt => debt) else break
+    invariant every i in 0..debts.size {
+      min(debts[i].owes.units, 0) <= left[i] <= max(debts[i].owes.units, 0)
+    }
+
+    from = left.find_max_by(cents => cents) else break
+    to = left.find_min_by(cents => cents) else break
     if left[from] <= 0 or left[to] >= 0 { break }
 
     cents = min(left[from], -left[to])
-    transfers.push(Transfer { from, to, cents })
+    payments.push(Payment {
+      from: debts[from].name,
+      to: debts[to].name,
+      amount: Money.units(cents),
+    })
+
     left[from] -= cents
     left[to] += cents
   }
 
-  transfers
+  payments
 }
