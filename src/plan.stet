@@ -1,4 +1,5 @@
 // The library's entry point: `plan.make(household)` returns the month's plan.
+import ./balance
 import ./cover
 import ./coverage { Coverage, rows_of, total_charged, total_cost, total_hours }
 import ./household { Household, Money }
@@ -77,6 +78,7 @@ pub fn make(family: Household, effort: Size = default_effort) -> Plan {
   essential = cover.essentials(family.essential, family.siblings, family.funds().units, effort)
   var whole = copy essential
   whole.add_optional(family, effort)
+  whole.rota = balance.improve(whole.rota, family, effort)
 
   rows = rows_of(whole, family.needs(), family.siblings)
   for i, need in family.essential {

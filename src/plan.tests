@@ -42,6 +42,57 @@ test "the parent repays a sibling who paid for hired help" {
   expect made.payments == [Payment { from: "Mom", to: "Ann", amount: 60 }]
 }
 
+fn turns_of(home: Household) -> List<List<Int>> {
+  make(home).coverage.map(row => row.turns.map(times => Int(times)))
+}
+
+test "visits are shared by what each can spare" {
+  expect turns_of(family([sibling("Ann", 0, 30), sibling("Ben", 0, 10)], [task("Visit", 1, 8)]))
+    == [[6, 2]]
+}
+
+test "equal siblings share the visits, even where cash could make up for them" {
+  home = family(
+    [sibling("Ann", 900, 9), sibling("Ben", 900, 9)],
+    [bill("Rent", 800), task("Visit", 1, 8)],
+  )
+  expect turns_of(home)[1] == [4, 4]
+}
+
+test "the sibling who lives far away pays, and the one nearby visits" {
+  made = make(
+    family(
+      [sibling("Far", 400, 20, travel: 4), sibling("Near", 400, 20)],
+      [bill("Rent", 400), task("Visit", 2, 4)],
+    )
+  )
+
+  expect made.shares.map(share => (share.cash, Hours(share.hours))) == [(280, 0), (120, 8)]
+}
+
+test "help is hired when it costs less than the time that it saves" {
+  ann = sibling("Ann", 500, 20, travel: 1)
+  expect turns_of(family([ann], [task("Lawn", 1, 4, hire: 39)])) == [[0]]
+  expect turns_of(family([ann], [task("Lawn", 1, 4, hire: 41)])) == [[4]]
+}
+
+test "the parent's spare money hires cheap help, but not help at any price" {
+  ann = sibling("Ann", 0, 4)
+  expect turns_of(family([ann], [task("Lawn", 2, hire: 40)], parent_money: 1000)) == [[0]]
+  expect turns_of(family([ann], [task("Lawn", 2, hire: 900)], parent_money: 1000)) == [[1]]
+}
+
+test "help isn't hired for convenience while a bill is unpaid" {
+  expect turns_of(family([sibling("Ann", 500, 20)], [task("Lawn", 2, hire: 1), bill("Rent", 600)]))
+    == [[1], [0]]
+}
+
+test "two siblings trade tasks when neither has room to take one first" {
+  call = Need.task(Task { name: "Call", hours: 3, remote: true })
+  home = family([sibling("Far", 0, 4, travel: 2), sibling("Near", 0, 3)], [task("Shop", 2), call])
+  expect turns_of(home) == [[0, 1], [1, 0]]
+}
+
 // A small family whose money and hours are often just enough, or just too little.
 fn small_family(edit rng: random.Rng) -> Household {
   names: List<Name> = ["Ann", "Ben", "Cy"]
@@ -169,4 +220,40 @@ test "optional needs never change what's essential, even when the search gives u
       expect whole.coverage[i].uncovered == row.uncovered
     }
   }
+}
+
+// The least strain of any way to arrange these occasions, by trying them all.
+fn least_strain(home: Household, occasions: [Need], used: [Size]) -> F64 {
+  [need, ..] = occasions else return balance.strain(home, used)
+  var least = F64.infinity()
+  for at in 0..used.size {
+    is_purse = at == home.siblings.size
+    cost = if is_purse { need.price()?.units } else { need.hours_for(home.siblings[at])?.units }
+    var after = copy used
+    after[at] += cost else continue
+    if after[at] <= if is_purse { home.funds().units } else { home.siblings[at].hours.units } {
+      least = min(least, least_strain(home, occasions[1..], after))
+    }
+  }
+
+  least
+}
+
+test "balancing nearly always finds the best arrangement for a small family" {
+  var rng = random.new(3), tried = 0, missed = 0
+  while tried < 1000 {
+    home = small_family(edit rng)
+    made = make(home)
+    occasions = made.coverage.flat_map(row => List.filled(row.need.times(), row.need))
+    if home.siblings.size < 2 or occasions.size < 4 or not made.uncovered().is_empty() { continue }
+
+    var used = made.shares.map(share => Size(share.hours.units))
+    used.push(total_cost(made.coverage).units)
+    best = least_strain(home, occasions, used.map(_ => Size(0)))
+    tried += 1
+    if balance.strain(home, used) > best * 1.001 { missed += 1 }
+  }
+
+  // In these three, the better arrangement takes several shifts at once that don't form a chain.
+  expect missed <= 3
 }

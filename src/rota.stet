@@ -75,6 +75,12 @@ pub fn Rota.hold_money(edit self, effort: Int) {
   @limits[purse] = @used[purse]
 }
 
+// The caller sees to it that the sources end up within their limits.
+pub fn Rota.move(edit self, job: Size, from: Size, to: Size, count: Size) {
+  @put(job, from, -count)
+  @put(job, to, count)
+}
+
 // Takes on what fits without moving anything, which is all that most months need.
 fn Rota.fill_gaps(edit self, job: Size, wanted: Size) {
   for source in 0..@limits.size {

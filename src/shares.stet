@@ -53,12 +53,7 @@ pub fn divide(family: Household, spent: Money, hours: [Hours]) -> Shares {
 
   claim is_even(result.siblings, family.siblings)
 
-  stakes = List.filled_by(hours.size, i => Stake {
-    money: family.siblings[i].money.units,
-    credit: value_of(hours[i], family.hour_value).units,
-    capacity: family.siblings[i].capacity(family.hour_value).units,
-  })
-
+  stakes = stakes_for(family, hours)
   parent = min(spent, family.parent.money)
   cents = cash.split((spent - parent).units, stakes)
   siblings = List.filled_by(hours.size, i => Share {
@@ -70,4 +65,12 @@ pub fn divide(family: Household, spent: Money, hours: [Hours]) -> Shares {
   })
 
   Shares { parent, siblings }
+}
+
+pub fn stakes_for(family: Household, hours: [Hours]) -> List<Stake> {
+  List.filled_by(hours.size, i => Stake {
+    money: family.siblings[i].money.units,
+    credit: value_of(hours[i], family.hour_value).units,
+    capacity: family.siblings[i].capacity(family.hour_value).units,
+  })
 }

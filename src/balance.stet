@@ -1,0 +1,114 @@
+// Shifts tasks among the siblings and hired help, to make the loads lighter and more even. It never
+// changes what's covered.
+import ./cash
+import ./household { Household, Hours }
+import ./rota { Rota }
+import ./shares
+
+// In a chain of shifts, each receiver passes something else on, so a swap is a chain of two.
+const longest_chain = 3
+
+// The most occasions of a task that one shift moves, as in three errands for one long visit.
+const largest_lot = 3
+
+// Splitting the cash looks at each sibling about this many times.
+const strain_effort = 50
+
+// Some occasions of one job, going from one source to another.
+data Shift { job: Size, from: Size, to: Size, count: Size }
+
+type Balancer { family: read Household, rota: Rota, strain: F64, effort_left: Int }
+
+// Stops when no chain of shifts lowers the strain, which isn't always the best of all arrangements.
+// Once the effort is spent, it only tries single shifts.
+pub fn improve(take rota: Rota, family: Household, effort: Size) -> Rota {
+  var state = Balancer { family, strain: strain(family, rota.used), rota, effort_left: effort }
+
+  // Longer chains are far more numerous, so they wait until shorter ones have done what they can.
+  var length = 1
+  while length <= longest_chain {
+    before = state.strain
+    var chain = List<Shift>()
+    for source in 0..state.rota.limits.size { state.try_chains(edit chain, source, length) }
+    length = if state.strain < before { 1 } else { length + 1 }
+  }
+
+  state.rota
+}
+
+// The sum of each person's burden, weighted by their load. Of two plans that cost the same, the
+// more even one has less strain, and of two that are as even, the cheaper one has. `used` is a
+// Rota's.
+pub fn strain(family: Household, used: [Size]) -> F64 {
+  hours = used[..family.siblings.size].map(hundredths => Hours.units(hundredths))
+  stakes = shares.stakes_for(family, hours)
+  spent = used[family.siblings.size]
+  from_parent = min(spent, family.parent.money.units)
+
+  // The parent counts too, or their spare money would buy help at any price.
+  var total = weighted(from_parent, family.parent.money.units)
+  for at, cents in cash.split(spent - from_parent, stakes) {
+    total += weighted(cents + stakes[at].credit, stakes[at].capacity)
+
+    // Where cash evens out the burdens either way, this small term spreads the hours as well.
+    total += weighted(used[at], family.siblings[at].hours.units) / 100.0
+  }
+
+  total
+}
+
+fn weighted(given: Int, offered: Int) -> F64 {
+  if given == 0 { 0.0 } else { F64(given) * F64(given) / F64(offered) }
+}
+
+// Tries each way to continue `chain` from a source, until it has `length` shifts.
+fn Balancer.try_chains(edit self, edit chain: List<Shift>, from: Size, length: Size) {
+  for shift in shifts_from(@rota, from) {
+    if length > 1 and @effort_left <= 0 { return }
+    if chain.any(earlier => earlier.job == shift.job) { continue }
+
+    chain.push(shift)
+    if chain.size < length {
+      @try_chains(edit chain, shift.to, length)
+    } else {
+      while @try_shifts(chain) {}
+    }
+
+    chain.truncate(chain.size - 1)
+  }
+}
+
+// Every shift out of a source, whether or not there's room for it.
+fn shifts_from(rota: Rota, from: Size) -> List<Shift> {
+  var shifts = List<Shift>()
+  for job, row in rota.counts {
+    for count in 1..=min(row[from], largest_lot) {
+      for to, cost in rota.jobs[job].costs {
+        if to != from and cost is not none { shifts.push(Shift { job, from, to, count }) }
+      }
+    }
+  }
+
+  shifts
+}
+
+// Makes these shifts, which are of different jobs, if together they fit and lower the strain.
+fn Balancer.try_shifts(edit self, shifts: [Shift]) -> Bool {
+  @effort_left -= @rota.used.size
+  var used = copy @rota.used
+  for shift in shifts {
+    if @rota.counts[shift.job][shift.from] < shift.count { return false }
+    used[shift.from] -= shift.count * @rota.jobs[shift.job].cost(shift.from)
+    used[shift.to] += shift.count * @rota.jobs[shift.job].cost(shift.to)
+  }
+
+  if shifts.any(shift => used[shift.to] > @rota.limits[shift.to]) { return false }
+
+  @effort_left -= used.size * strain_effort
+  after = strain(@family, used)
+  if after >= @strain { return false }
+
+  @strain = after
+  for shift in shifts { @rota.move(shift.job, shift.from, shift.to, shift.count) }
+  true
+}
