@@ -1,0 +1,114 @@
+#!/usr/bin/env python3
+# Runs the built program on random families of real size, and on a very large one. It checks the
+# rules against the printed plan, since that's what a family acts on.
+import json
+import os
+import random
+import re
+import subprocess
+from collections import Counter
+from decimal import Decimal
+
+
+def make_family(seed, sibling_count, task_count, bill_count):
+    rng = random.Random(seed)
+    names = [f"S{i}" for i in range(sibling_count)]
+    needs = []
+    for i in range(task_count):
+        hours = rng.choice([0.25, 0.5, 0.75, 1, 1.5, 2, 3, 4, 6])
+        times = rng.choice([1, 2, 4, 8, 12, 28] if hours <= 2 else [1, 2, 4])
+        task = dict(type="task", name=f"T{i}", hours=hours, times=times, remote=rng.random() < 0.2)
+        if rng.random() < 0.6:
+            task["hire_price"] = round(hours * rng.uniform(18, 45), 2)
+        if rng.random() < 0.15:
+            task["only"] = rng.sample(names, rng.randint(1, sibling_count))
+        needs.append(task)
+    work = sum(task["hours"] * task["times"] for task in needs)
+
+    for i in range(bill_count):
+        needs.append(dict(type="bill", name=f"B{i}", amount=round(rng.uniform(20, 600), 2)))
+    for need in needs:
+        need["paid_by"] = rng.choice(names + ["Mom"])
+    rng.shuffle(needs)
+
+    # The offers are close to what's needed, which is where the search is hardest.
+    money = (300 * bill_count + 8 * work) / (sibling_count + 1)
+    siblings = [
+        dict(
+            name=name,
+            money=round(money * rng.uniform(0.4, 1.6), 2),
+            hours=min(744, round(work / sibling_count * rng.uniform(0.4, 2))),
+            travel_hours=rng.choice([0, 0.25, 0.5, 1, 2, 4]),
+        )
+        for name in names
+    ]
+    cut = len(needs) * 3 // 4
+    return dict(
+        month="2027-02",
+        hour_value=25,
+        parent=dict(name="Mom", money=round(money, 2)),
+        siblings=siblings,
+        essential=needs[:cut],
+        optional=needs[cut:],
+    )
+
+
+def number(text):
+    return Decimal(text.replace(",", ""))
+
+
+def rows_of(section):
+    return [re.split(r"  +", line.strip()) for line in section.splitlines()[1:] if line != "  none"]
+
+
+# Returns the printed plan.
+def check(family):
+    source = json.dumps(family)
+    ran = subprocess.run([os.environ["PROGRAM"], "-"], input=source, capture_output=True, text=True)
+    assert ran.returncode == ("ESSENTIAL" in ran.stdout) and not ran.stderr, ran.stderr
+
+    family = json.loads(source, parse_float=Decimal)
+    needs = {need["name"]: need for need in family["essential"] + family["optional"]}
+    people = {person["name"]: person for person in family["siblings"] + [family["parent"]]}
+    covered, shares, payments, uncovered = map(rows_of, ran.stdout.split("\n\n")[1:5])
+
+    occasions, hours, out_of_pocket = Counter(), Counter(), Counter()
+    for name, how, *cost in covered[:-1]:
+        need = needs[name]
+        turns = {who: int(times) for who, times in re.findall(r"(\w+) x(\d+)", how)}
+        paid = 1 if need["type"] == "bill" else turns.pop("hired", 0)
+        occasions[name] = paid + sum(turns.values())
+        if paid:
+            assert number(cost[0]) == paid * need["amount" if "amount" in need else "hire_price"]
+            out_of_pocket[need["paid_by"]] += number(cost[0])
+        for who, times in turns.items():
+            assert who in need.get("only", people)
+            travel = 0 if need["remote"] else people[who]["travel_hours"]
+            hours[who] += times * (need["hours"] + travel)
+    assert number(covered[-1][1]) == sum(out_of_pocket.values())
+
+    for name, _, missing, _ in uncovered:
+        occasions[name] += int(missing.split()[0]) if " of " in missing else 1
+    for name, need in needs.items():
+        assert occasions[name] == need.get("times", 1), name
+
+    for who, amount in payments:
+        payer, payee = who.split(" pays ")
+        out_of_pocket[payer] += number(amount)
+        out_of_pocket[payee] -= number(amount)
+
+    assert len(shares) == len(people) + 1
+    for name, cash, *time in shares[1:]:
+        assert 0 <= number(cash.split()[0]) == out_of_pocket[name] <= people[name]["money"], name
+        if time:
+            assert number(time[0].split()[0]) == hours[name] <= people[name]["hours"], name
+            assert number(time[1]) == hours[name] * family["hour_value"], name
+
+    return ran.stdout
+
+
+for seed in range(200):
+    plan = check(make_family(seed, sibling_count=2 + seed % 3, task_count=10, bill_count=6))
+    assert "--effort" not in plan, f"the search gave up on family {seed}"
+
+check(make_family(0, sibling_count=12, task_count=60, bill_count=1000))
