@@ -17,3 +17,18 @@
 5. After the settling payments, everyone is out of pocket by exactly their contribution.
 6. Nobody pays cash while a sibling who has money left carries a lighter load for what they can
    spare.
+
+## Other rules
+- An essential need that can't be covered doesn't stop later essential ones from being covered, even
+  if that uses money that it was short of. A task may be covered for only some of its occasions.
+- While an essential need that has a price is uncovered, as little as possible is spent on hired
+  help, and optional needs get only spare hours or help that's free.
+- If the search gives up on an essential need, no optional need is covered at all.
+- The parent's load counts when deciding whether to hire, so their spare money buys help only where
+  it's cheap beside the time that it saves.
+- A sibling's money limit is on what they're out of pocket after settling. Bills that the family
+  charges to their account may come to more until then.
+- Each occasion of a task is its own trip, and is done whole by one person. No dates are chosen.
+- Odd cents go to the siblings who are listed first.
+- Two people can't have the same name, even in different case. `paid_by` and `only` have to spell a
+  name exactly, and an unknown field is refused.

@@ -24,6 +24,17 @@ test "the example's plan is printed" with scenarios {
   })
 }
 
+// This is README.md's example of the library.
+fn payments(source: [u8]) -> List<Text> {
+  made = plan.make(household.read(source))
+  made.payments.map(payment => "{payment.from} pays {payment.to} {payment.amount}")
+}
+
+test "the library gives the example's payments" {
+  expect payments(february)
+    == ["Ben pays Mom 554.99", "Ben pays Ann 106.22", "Cara pays Ann 106.18"]
+}
+
 test "an uncovered essential need is listed, and the exit code is 1" with scenarios {
   with_tool(() => {
     poor = run_with("1400", "0")
