@@ -54,6 +54,7 @@ pub fn split(total: Size, stakes: [Stake]) -> List<Cents> {
     left -= extra
   }
 
+  // Everyone ends up within a cent of the same level, which is why any two loads are even.
   prove every i in 0..stakes.size { stakes[i].is_at(level, shares[i]) } by {
     between_levels(stakes[i], level, shares[i])
   }
@@ -116,6 +117,4 @@ proof fn same_level(level: Level, payer: Stake, paid: Int, other: Stake, other_p
 proof fn rises_in_all(level: Level, stakes: [Stake]) {
   require level < full_level
   claim stakes.sum(s => s.cash_at(level)) <= stakes.sum(s => s.cash_at(level + 1))
-
-  sum_le(stakes, s => s.cash_at(level), s => s.cash_at(level + 1))
 }
