@@ -24,6 +24,7 @@
 - While an essential need that has a price is uncovered, as little as possible is spent on hired
   help, and optional needs get only spare hours or help that's free.
 - If the search gives up on an essential need, no optional need is covered at all.
+- A need that the search gave up on still gets any hours or money that later rearranging frees.
 - The parent's load counts when deciding whether to hire, so their spare money buys help only where
   it's cheap beside the time that it saves.
 - A sibling's money limit is on what they're out of pocket after settling. Bills that the family

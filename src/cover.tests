@@ -2,8 +2,7 @@ import ./household { Task }
 import ./samples { bill, family, sibling, task }
 
 fn cover_of(home: Household, effort: Int = 1_000_000) -> Cover {
-  cents = home.siblings.sum(each => each.money.units)
-  var cover = essentials(home.essential, home.siblings, cents, effort)
+  var cover = essentials(home.without_optional(), effort)
   cover.add_optional(home, effort)
   cover
 }

@@ -104,6 +104,8 @@ fn Household.has_sibling(self, name: Str) -> Bool { @siblings.any(sibling => sib
 // Every need, from the most important to the least.
 pub fn Household.needs(self) -> List<Need> { @essential + @optional }
 
+pub fn Household.without_optional(self) -> Household { Household { ..self, optional: [] } }
+
 pub fn Need.name(self) -> Text {
   match self {
     :bill(bill) => bill.name

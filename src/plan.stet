@@ -1,5 +1,4 @@
 // The library's entry point: `plan.make(household)` returns the month's plan.
-import ./balance
 import ./cover
 import ./coverage { Coverage, rows_of, total_charged, total_cost, total_hours }
 import ./household { Household, Money }
@@ -56,12 +55,7 @@ pub fn make(family: Household, effort: Size = default_effort) -> Plan {
   claim if succeeds {
     every i in 0..family.essential.size {
       family.essential[i].times() - result.coverage[i].uncovered
-        == cover.essentials(
-          family.essential,
-          family.siblings,
-          family.funds().units,
-          effort,
-        ).rota.jobs[i].times
+        == cover.essentials(family.without_optional(), effort).rota.jobs[i].times
     }
   }
 
@@ -75,10 +69,10 @@ pub fn make(family: Household, effort: Size = default_effort) -> Plan {
   }
 
   family.check_names()
-  essential = cover.essentials(family.essential, family.siblings, family.funds().units, effort)
+  essential = cover.essentials(family.without_optional(), effort)
   var whole = copy essential
   whole.add_optional(family, effort)
-  whole.rota = balance.improve(whole.rota, family, effort)
+  whole.balance(family, effort)
 
   rows = rows_of(whole, family.needs(), family.siblings)
   for i, need in family.essential {

@@ -1,4 +1,5 @@
 import random
+import ./balance
 import ./household { Amount, Bill, Hours, Mistake, Name, Need, Task }
 import ./samples { bill, family, sibling, task }
 
@@ -91,6 +92,25 @@ test "two siblings trade tasks when neither has room to take one first" {
   call = Need.task(Task { name: "Call", hours: 3, remote: true })
   home = family([sibling("Far", 0, 4, travel: 2), sibling("Near", 0, 3)], [task("Shop", 2), call])
   expect turns_of(home) == [[0, 1], [1, 0]]
+}
+
+// With no effort, the search gives up on whatever doesn't fit at once. Ann is given both trips to
+// the shop, and is only relieved of one when the loads are balanced.
+fn busy_ann(essential: List<Need>, optional: List<Need> = []) -> Household {
+  family([sibling("Ann", 100, 4), sibling("Ben", 0, 4)], [task("Shop", 2, 2)] + essential, optional)
+}
+
+test "a need that the search gave up on gets the hours that balancing frees" {
+  taxes = Need.task(Task { name: "Taxes", hours: 2, only: ["Ann"] })
+  made = make(each(busy_ann([taxes]), busy_ann([], [taxes])), effort: 0)
+  expect made.coverage.map(row => row.turns) == [[1, 1], [1, 0]]
+  expect made.coverage[1].reason is none
+}
+
+test "a bill that the search gave up on gets the money that's freed, and nothing stays held back" {
+  bath = Need.task(Task { name: "Bath", hours: 2, only: ["Ann"], hire_price: 90 })
+  made = make(busy_ann([bath, bill("Pills", 70)], [bill("Cable", 30)]), effort: 0)
+  expect made.uncovered().is_empty()
 }
 
 // A small family whose money and hours are often just enough, or just too little.

@@ -75,6 +75,9 @@ pub fn Rota.hold_money(edit self, effort: Int) {
   @limits[purse] = @used[purse]
 }
 
+// Undoes `hold_money`, given the cents that the rota began with.
+pub fn Rota.release_money(edit self, cents: Size) { @limits[@purse()] = cents }
+
 // The caller sees to it that the sources end up within their limits.
 pub fn Rota.move(edit self, job: Size, from: Size, to: Size, count: Size) {
   @put(job, from, -count)
@@ -82,7 +85,7 @@ pub fn Rota.move(edit self, job: Size, from: Size, to: Size, count: Size) {
 }
 
 // Takes on what fits without moving anything, which is all that most months need.
-fn Rota.fill_gaps(edit self, job: Size, wanted: Size) {
+pub fn Rota.fill_gaps(edit self, job: Size, wanted: Size) {
   for source in 0..@limits.size {
     count = @jobs[job].most_that_fit(source, @room(source), wanted - @jobs[job].times)
     if count > 0 { @put(job, source, count) }
