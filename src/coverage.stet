@@ -56,7 +56,8 @@ pub fn total_hours(rows: [Coverage], sibling: Sibling, at: Size) -> Hours {
   total
 }
 
-// The claims measure money and time from the household's own fields, and not by the code above.
+// The claims read the household's own fields, so a slip in the code above or in Need's methods
+// can't change what they mean.
 pub spec fn Coverage.cents_billed(self) -> Int {
   match @need {
     :bill(bill) => bill.amount.units * @paid
@@ -84,9 +85,28 @@ pub spec fn Coverage.hundredths_taken(self, sibling: Sibling, at: Int) -> Int {
 pub spec fn Coverage.accounts_for(self, need: Need, siblings: [Sibling]) -> Bool {
   @need == need
     and @turns.size == siblings.size
-    and @turns.sum() + @paid + @uncovered == need.times()
-    and (@paid == 0 or need.price() is not none)
-    and every at in 0..siblings.size { @turns[at] == 0 or need.hours_for(siblings[at]) is not none }
+    and @turns.sum() + @paid + @uncovered == occasions(need)
+    and (@paid == 0 or price_in_cents(need) is not none)
+    and (@reason is none) == (@uncovered == 0)
+    and every at in 0..siblings.size { @turns[at] == 0 or is_able(siblings[at], need) }
+}
+
+spec fn occasions(need: Need) -> Int {
+  if need is :task(task) { task.times } else { 1 }
+}
+
+pub spec fn price_in_cents(need: Need) -> Int? {
+  match need {
+    :bill(bill) => bill.amount.units
+    :task(task) => task.hire_price?.units
+  }
+}
+
+// Nobody can work off a bill, and a task with `only` is open to nobody else.
+pub spec fn is_able(sibling: Sibling, need: Need) -> Bool {
+  :task(task) = need else return false
+  names = task.only else return true
+  any name in names { name == sibling.name }
 }
 
 // Reads the rows off a cover of these needs. The search isn't proved, so this checks its answer.
@@ -112,5 +132,7 @@ fn row_of(need: Need, counts: [Size], reason: Reason?, siblings: [Sibling]) -> C
     }
   }
 
-  Coverage { need, turns, paid, uncovered: need.times() - paid - turns.sum(), reason }
+  uncovered = need.times() - paid - turns.sum()
+  if (reason is none) != (uncovered == 0) { panic("{need.name()} has the wrong reason") }
+  Coverage { need, turns, paid, uncovered, reason }
 }

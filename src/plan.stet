@@ -36,11 +36,11 @@ pub fn make(family: Household, effort: Size = default_effort) -> Plan {
       == result.coverage.sum(row => row.cents_billed())
   }
 
-  // No occasion is both done and paid for, and none goes missing.
+  // No occasion is both done and paid for, goes missing, or goes to someone who can't do it.
+  spec needs = family.essential + family.optional
   claim if succeeds {
-    result.coverage.size == family.needs().size and every i in 0..family.needs().size {
-      result.coverage[i].accounts_for(family.needs()[i], family.siblings)
-    }
+    result.coverage.size == needs.size
+      and every i in 0..needs.size { result.coverage[i].accounts_for(needs[i], family.siblings) }
   }
 
   // The parent's money goes first, and the rest is split as evenly as cash can split it.
