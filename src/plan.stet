@@ -2,6 +2,7 @@
 import ./cover
 import ./coverage { Coverage, rows_of, total_charged, total_cost, total_hours }
 import ./household { Household, Money }
+import ./priority
 import ./settle { Debt, Payment }
 import ./shares { Share, Shares }
 
@@ -59,6 +60,17 @@ pub fn make(family: Household, effort: Size = default_effort) -> Plan {
     }
   }
 
+  // Optional needs get no money while an essential need with a price is uncovered, and nothing at
+  // all once the search has given up on an essential need.
+  spec cut = family.essential.size
+  claim if succeeds {
+    priority.holds_money(result.coverage[..cut], result.coverage[cut..])
+  }
+
+  claim if succeeds {
+    priority.holds_all(result.coverage[..cut], result.coverage[cut..])
+  }
+
   // After the payments, everyone is out of pocket by exactly their contribution.
   claim if succeeds {
     out_of_pocket(family.parent.name, result.coverage, result.payments, family)
@@ -79,6 +91,10 @@ pub fn make(family: Household, effort: Size = default_effort) -> Plan {
     if need.times() - rows[i].uncovered != essential.rota.jobs[i].times {
       panic("{need.name()} was displaced")
     }
+  }
+
+  if not priority.is_held_back(rows[..family.essential.size], rows[family.essential.size..]) {
+    panic("an optional need was given what's held for an essential one")
   }
 
   hours = List.filled_by(family.siblings.size, at => total_hours(rows, family.siblings[at], at))
