@@ -76,9 +76,14 @@ pub spec fn Coverage.cents_charged(self, name: Text, parent: Text) -> Int {
 }
 
 pub spec fn Coverage.hundredths_taken(self, sibling: Sibling, at: Int) -> Int {
-  :task(task) = @need else return 0
   turns = @turns.get(at) else return 0
-  (task.hours.units + if task.remote { 0 } else { sibling.travel_hours.units }) * turns
+  hundredths_for(sibling, @need) * turns
+}
+
+// The time that one occasion takes a sibling.
+pub spec fn hundredths_for(sibling: Sibling, need: Need) -> Int {
+  :task(task) = need else return 0
+  task.hours.units + if task.remote { 0 } else { sibling.travel_hours.units }
 }
 
 // Whether each occasion is counted exactly once, and is only covered in a way that's open to it.

@@ -71,6 +71,11 @@ pub fn make(family: Household, effort: Size = default_effort) -> Plan {
     priority.holds_all(result.coverage[..cut], result.coverage[cut..])
   }
 
+  // Dropping every optional need wouldn't leave room for an uncovered essential one. Nor is an
+  // optional need uncovered while there's room for it that isn't held back.
+  claim if succeeds { priority.displaces_nothing(result.coverage[..cut], family) }
+  claim if succeeds { priority.wastes_nothing(result.coverage, family) }
+
   // After the payments, everyone is out of pocket by exactly their contribution.
   claim if succeeds {
     out_of_pocket(family.parent.name, result.coverage, result.payments, family)
@@ -96,6 +101,8 @@ pub fn make(family: Household, effort: Size = default_effort) -> Plan {
   if not priority.is_held_back(rows[..family.essential.size], rows[family.essential.size..]) {
     panic("an optional need was given what's held for an essential one")
   }
+
+  if not priority.is_full(rows, family) { panic("a need that fits was left uncovered") }
 
   hours = List.filled_by(family.siblings.size, at => total_hours(rows, family.siblings[at], at))
   divided = shares.divide(family, total_cost(rows), hours)

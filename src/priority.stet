@@ -1,6 +1,6 @@
-// Checks that the essential needs came first. It reads only the finished rows, and shares no code
-// with the search, which isn't proved.
-import ./coverage { Coverage, price_in_cents }
+// Checks on the finished rows that the essential needs came first, since the search isn't proved.
+import ./coverage { Coverage, hundredths_for, is_able, price_in_cents, total_cost, total_hours }
+import ./household { Household, Money, Need, Sibling }
 
 // Whether the optional needs get no money while an essential need with a price is uncovered.
 pub spec fn holds_money(essential: [Coverage], optional: [Coverage]) -> Bool {
@@ -14,6 +14,35 @@ pub spec fn holds_all(essential: [Coverage], optional: [Coverage]) -> Bool {
   }
 }
 
+// Whether no uncovered essential need would fit even if every optional need were dropped.
+pub spec fn displaces_nothing(essential: [Coverage], family: Household) -> Bool {
+  every row in essential {
+    row.uncovered == 0 or not would_fit(row.need, essential, family, true)
+  }
+}
+
+// Whether no uncovered optional need would fit in what the plan leaves and doesn't hold back.
+pub spec fn wastes_nothing(rows: [Coverage], family: Household) -> Bool {
+  cut = min(family.essential.size, rows.size)
+  has_given_up(rows[..cut]) or every row in rows[cut..] {
+    row.uncovered == 0 or not would_fit(row.need, rows, family, not is_short_of_money(rows[..cut]))
+  }
+}
+
+// Whether one more occasion of a need could be done or paid for, with these rows left as they are.
+spec fn would_fit(need: Need, rows: [Coverage], family: Household, may_spend: Bool) -> Bool {
+  offered = family.parent.money.units + family.siblings.sum(sibling => sibling.money.units)
+  cents = if may_spend { offered - rows.sum(row => row.cents_billed()) } else { 0 }
+  if price_in_cents(need) is some(price) and price <= cents { return true }
+
+  any at in 0..family.siblings.size { has_time(need, rows, family.siblings[at], at) }
+}
+
+spec fn has_time(need: Need, rows: [Coverage], sibling: Sibling, at: Int) -> Bool {
+  taken = rows.sum(row => row.hundredths_taken(sibling, at))
+  is_able(sibling, need) and taken + hundredths_for(sibling, need) <= sibling.hours.units
+}
+
 spec fn is_short_of_money(essential: [Coverage]) -> Bool {
   any row in essential { row.uncovered > 0 and price_in_cents(row.need) is not none }
 }
@@ -25,12 +54,60 @@ spec fn has_given_up(essential: [Coverage]) -> Bool {
 pub fn is_held_back(essential: [Coverage], optional: [Coverage]) -> Bool {
   claim result == (holds_money(essential, optional) and holds_all(essential, optional))
 
-  is_short = essential.any(row => row.uncovered > 0 and row.need.price() is not none)
-  is_unsure = essential.any(row => row.reason == :search_limit)
+  is_short = lacks_money(essential)
+  is_unsure = is_unfinished(essential)
   for row in optional {
     if is_short and row.cost() != 0 { return false }
     if is_unsure and (row.paid > 0 or row.turns.any(turns => turns > 0)) { return false }
   }
 
   true
+}
+
+// Whether everything that's uncovered is either held back or too large for what's left.
+pub fn is_full(rows: [Coverage], family: Household) -> Bool {
+  require rows.size >= family.essential.size
+  claim result
+    == (displaces_nothing(rows[..family.essential.size], family) and wastes_nothing(rows, family))
+
+  essential = rows[..family.essential.size]
+  optional = rows[family.essential.size..]
+  not any_fits(essential, essential, family, may_spend: true)
+    and (is_unfinished(essential)
+      or not any_fits(optional, rows, family, may_spend: not lacks_money(essential)))
+}
+
+// Whether any of the `wanted` rows has an uncovered occasion that fits in what `rows` leave.
+fn any_fits(wanted: [Coverage], rows: [Coverage], family: Household, may_spend: Bool) -> Bool {
+  claim result == any row in wanted {
+    row.uncovered > 0 and would_fit(row.need, rows, family, may_spend)
+  }
+
+  money: Money = if may_spend { family.funds() - total_cost(rows) } else { 0 }
+  taken = List.filled_by(family.siblings.size, at => total_hours(rows, family.siblings[at], at))
+  for done, row in wanted {
+    invariant every earlier in wanted[..done] {
+      earlier.uncovered == 0 or not would_fit(earlier.need, rows, family, may_spend)
+    }
+
+    if row.uncovered == 0 { continue }
+    if row.need.price() is some(price) and price <= money { return true }
+    for at, sibling in family.siblings {
+      invariant every i in 0..at { not has_time(row.need, rows, family.siblings[i], i) }
+
+      if row.need.hours_for(sibling) is some(hours) and taken[at] + hours <= sibling.hours {
+        return true
+      }
+    }
+  }
+
+  false
+}
+
+fn lacks_money(essential: [Coverage]) -> Bool {
+  essential.any(row => row.uncovered > 0 and row.need.price() is not none)
+}
+
+fn is_unfinished(essential: [Coverage]) -> Bool {
+  essential.any(row => row.reason == :search_limit)
 }
