@@ -190,11 +190,17 @@ fn model_cover(need: Need, home: Household, edit states: Set<Left>, may_spend: B
   uncovered
 }
 
-fn model_uncovered(home: Household) -> List<Int> {
+fn all_offered(home: Household) -> Left {
   var money: Money = home.parent.money
   for person in home.siblings { money += person.money }
+  Left { hours: home.siblings.map(person => Hours(person.hours)), money }
+}
 
-  var states = Set.of([Left { hours: home.siblings.map(person => Hours(person.hours)), money }])
+// `held` is the money that's kept for an uncovered essential need, if one has a price.
+data Expected { uncovered: List<Int>, held: Money? }
+
+fn model(home: Household) -> Expected {
+  var states = Set.of([all_offered(home)])
   var uncovered = List<Int>(), may_spend = true
   for need in home.essential {
     short = model_cover(need, home, edit states, true)
@@ -205,16 +211,18 @@ fn model_uncovered(home: Household) -> List<Int> {
   }
 
   // Money that's held is the most that could be left over, and none of it can be touched.
+  var held: Money? = none
   if not may_spend {
     most = states.map(left => left.money).max() else panic("there's always a state")
     states.retain(left => left.money == most)
+    held = most
   }
 
   for need in home.optional {
     uncovered.push(model_cover(need, home, edit states, may_spend))
   }
 
-  uncovered
+  Expected { uncovered, held }
 }
 
 test "a need is uncovered only if no arrangement fits it in beside the needs before it" {
@@ -222,12 +230,71 @@ test "a need is uncovered only if no arrangement fits it in beside the needs bef
   for _ in 0..3000 {
     home = small_family(edit rng)
     made = make(home)
-    expect made.coverage.map(row => Int(row.uncovered)) == model_uncovered(home)
+    expect made.coverage.map(row => Int(row.uncovered)) == model(home).uncovered
     for row in made.coverage { expect (row.reason is none) == (row.uncovered == 0) }
     if not made.uncovered().is_empty() { short += 1 }
   }
 
   expect 1000 < short < 2500  // Both kinds of month are well represented.
+}
+
+test "while an essential need with a price is uncovered, the least is spent and the rest is held" {
+  var rng = random.new(4), holding = 0
+  for _ in 0..3000 {
+    home = small_family(edit rng)
+    made = make(home)
+    held = model(home).held
+    if held is some(money) {
+      expect all_offered(home).money - total_cost(made.coverage) == money
+      holding += 1
+    }
+
+    for i, row in made.coverage {
+      if row.uncovered == 0 { continue }
+      is_held = i >= home.essential.size and held is not none and row.need.price() is not none
+      expect row.reason == if is_held { :held_back } else { :no_room }
+    }
+  }
+
+  expect 500 < holding < 2500
+}
+
+test "a search with little effort never says that there's no room for a need that fits" {
+  var rng = random.new(5), given_up = 0
+  for _ in 0..6000 {
+    home = small_family(edit rng).without_optional()
+    var states = Set.of([all_offered(home)])
+    for row in make(home, rng.below(100)).coverage {
+      for _ in 0..row.need.times() - row.uncovered {
+        states = after_one(row.need, home, states, true)
+      }
+
+      expect not states.is_empty() and row.reason != :held_back
+      if row.reason == :no_room { expect after_one(row.need, home, states, true).is_empty() }
+      if row.reason == :search_limit { given_up += 1 }
+    }
+  }
+
+  expect given_up > 100
+}
+
+// `make` checks its answer, and panics at a wrong one. These families are too large for the model.
+test "a sound household gets a plan, however soon the search gives up" (seed: u32) {
+  var rng = random.new(seed)
+  for _ in 0..10 {
+    home = small_family(edit rng)
+    names = home.siblings.map(person => person.name)
+    busy = Household {
+      ..home,
+      siblings: home.siblings.map(
+        person => sibling(person.name, person.money * 3, person.hours * 3, person.travel_hours)
+      ),
+      essential: List.filled_by(rng.below(12), _ => small_need(edit rng, names)),
+      optional: List.filled_by(rng.below(8), _ => small_need(edit rng, names)),
+    }
+
+    expect make(busy, rng.below(1 << rng.below(14))) succeeds
+  }
 }
 
 test "optional needs never change what's essential, even when the search gives up" {
