@@ -85,6 +85,23 @@ pub fn make(family: Household, effort: Size = default_effort) -> Plan {
       }
   }
 
+  // Each payment is above zero, and goes from someone in the family who owes to someone who is
+  // owed.
+  claim if succeeds {
+    every payment in result.payments {
+      is_due(payment, result.coverage, result.parent_cash, result.shares, family.parent.name)
+    }
+  }
+
+  // So nobody has to pass money on, or to send more than they offered while they wait for it.
+  claim if succeeds { settle.is_direct(result.payments) }
+  claim if succeeds {
+    settle.sent(result.payments, family.parent.name) <= family.parent.money.units
+      and every sibling in family.siblings {
+        settle.sent(result.payments, sibling.name) <= sibling.money.units
+      }
+  }
+
   family.check_names()
   essential = cover.essentials(family.without_optional(), effort)
   var whole = copy essential
@@ -116,6 +133,16 @@ fn settle_up(family: Household, rows: [Coverage], divided: Shares) -> List<Payme
     out_of_pocket(share.name, rows, result, family) == share.cash.units
   }
 
+  claim every payment in result {
+    is_due(payment, rows, divided.parent, divided.siblings, family.parent.name)
+  }
+
+  claim settle.is_direct(result)
+  claim settle.sent(result, family.parent.name) <= max(divided.parent.units, 0)
+  claim every share in divided.siblings {
+    settle.sent(result, share.name) <= max(share.cash.units, 0)
+  }
+
   parent = family.parent.name
   var debts = divided.siblings.map(share => Debt {
     name: share.name,
@@ -129,4 +156,26 @@ fn settle_up(family: Household, rows: [Coverage], divided: Shares) -> List<Payme
 // The cents that leave a person's account over the month, less those that come into it.
 spec fn out_of_pocket(name: Text, rows: [Coverage], payments: [Payment], family: Household) -> Int {
   rows.sum(row => row.cents_charged(name, family.parent.name)) + settle.net_sent(payments, name)
+}
+
+// Whether a payment is above zero, from a person whose contribution is more than what's charged to
+// their account, and to one whose contribution is less.
+spec fn is_due(
+  payment: Payment,
+  rows: [Coverage],
+  parent_cash: Money,
+  siblings: [Share],
+  parent: Text,
+) -> Bool {
+  from_charged = rows.sum(row => row.cents_charged(payment.from, parent))
+  to_charged = rows.sum(row => row.cents_charged(payment.to, parent))
+  sender_owes = (payment.from == parent and parent_cash.units > from_charged)
+    or any share in siblings {
+      share.name == payment.from and share.cash.units > from_charged
+    }
+
+  receiver_is_owed = (payment.to == parent and parent_cash.units < to_charged)
+    or any share in siblings { share.name == payment.to and share.cash.units < to_charged }
+
+  payment.amount > 0 and sender_owes and receiver_is_owed
 }

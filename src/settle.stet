@@ -8,8 +8,18 @@ pub data Payment { from: Text, to: Text, amount: Money }
 
 // The cents that a person sends, less those that they receive.
 pub spec fn net_sent(payments: [Payment], name: Text) -> Int {
+  sent(payments, name) - payments.sum(p => if p.to == name { p.amount.units } else { 0 })
+}
+
+pub spec fn sent(payments: [Payment], name: Text) -> Int {
   payments.sum(p => if p.from == name { p.amount.units } else { 0 })
-    - payments.sum(p => if p.to == name { p.amount.units } else { 0 })
+}
+
+// Whether nobody both sends and receives.
+pub spec fn is_direct(payments: [Payment]) -> Bool {
+  every first in payments {
+    every second in payments { first.to != second.from }
+  }
 }
 
 // Each payment clears at least one person, so there are fewer payments than people.
@@ -27,6 +37,9 @@ pub fn payments_for(debts: [Debt]) -> List<Payment> {
       and debts.any(debt => debt.name == payment.from and debt.owes > 0)
       and debts.any(debt => debt.name == payment.to and debt.owes < 0)
   }
+
+  claim is_direct(result)
+  claim every debt in debts { sent(result, debt.name) == max(debt.owes.units, 0) }
 
   var payments = List<Payment>(), left = debts.map(debt => debt.owes.units)
   loop {
