@@ -81,25 +81,74 @@ pub fn read(source: [u8]) -> Household { json.decode_strict<Household>(source) }
 
 // Fails unless each name stands for exactly one person.
 pub fn Household.check_names(self) {
-  var seen = Set.of([unicode.name_key(@parent.name)])
-  for sibling in @siblings {
-    if not seen.add(unicode.name_key(sibling.name)) { fail Mistake.repeated_name(sibling.name) }
-  }
+  claim succeeds == @has_sound_names()
 
-  for need in @needs() {
-    if need.paid_by() is some(name) and name != @parent.name and not @has_sibling(name) {
-      fail Mistake.unknown_payer(need.name(), name)
+  @check_people()
+  for need in @needs() { @check_names_in(need) }
+}
+
+fn Household.check_people(self) {
+  claim succeeds == @has_distinct_names(@siblings.size)
+
+  var seen = Set.of([unicode.name_key(@parent.name)])
+  for at, sibling in @siblings {
+    invariant @has_distinct_names(at)
+    invariant every key: Text {
+      seen.has(key)
+        == (key == unicode.name_key(@parent.name)
+          or any i in 0..at { key == unicode.name_key(@siblings[i].name) })
     }
 
-    if need is :task(task) and task.only is some(names) {
-      for name in names {
-        if not @has_sibling(name) { fail Mistake.unknown_sibling(task.name, name) }
-      }
+    if not seen.add(unicode.name_key(sibling.name)) { fail Mistake.repeated_name(sibling.name) }
+  }
+}
+
+fn Household.check_names_in(self, need: Need) {
+  claim succeeds == @knows_names_in(need)
+
+  if need.paid_by() is some(name) and name != @parent.name and not @has_sibling(name) {
+    fail Mistake.unknown_payer(need.name(), name)
+  }
+
+  if need is :task(task) and task.only is some(names) {
+    for name in names {
+      if not @has_sibling(name) { fail Mistake.unknown_sibling(task.name, name) }
     }
   }
 }
 
 fn Household.has_sibling(self, name: Str) -> Bool { @siblings.any(sibling => sibling.name == name) }
+
+pub spec fn Household.has_sound_names(self) -> Bool {
+  @has_distinct_names(@siblings.size)
+    and every need in @essential + @optional { @knows_names_in(need) }
+}
+
+// Whether the parent and the first `count` siblings all have different names, in any case.
+spec fn Household.has_distinct_names(self, count: Int) -> Bool {
+  every i in 0..min(count, @siblings.size) {
+    key = unicode.name_key(@siblings[i].name)
+    key != unicode.name_key(@parent.name)
+      and every j in 0..i { key != unicode.name_key(@siblings[j].name) }
+  }
+}
+
+spec fn Household.knows_names_in(self, need: Need) -> Bool {
+  match need {
+    :bill(bill) => @may_pay(bill.paid_by)
+    :task(task) => @may_pay(task.paid_by)
+      and (task.only is not some(names) or every name in names { @lists(name) })
+  }
+}
+
+spec fn Household.may_pay(self, payer: Name?) -> Bool {
+  name = payer else return true
+  name == @parent.name or @lists(name)
+}
+
+spec fn Household.lists(self, name: Text) -> Bool {
+  any sibling in @siblings { sibling.name == name }
+}
 
 // Every need, from the most important to the least.
 pub fn Household.needs(self) -> List<Need> { @essential + @optional }

@@ -77,6 +77,13 @@ test "a name can't send control characters to the terminal" with scenarios {
   })
 }
 
+test "a name in a refusal can't send control characters either" with scenarios {
+  with_tool(() => {
+    ran = run_with(`"paid_by": "Ann"`, `"paid_by": "X\u001b[2J\n"`)
+    expect ran.exit_code == 2 and not ran.stderr.has(0x1b) and ran.stderr.lines().size == 1
+  })
+}
+
 test "bad input is refused with the reason" with scenarios {
   with_tool(() => {
     expect run_command("x") == refusal(`"x": no such file or folder`)
@@ -84,6 +91,9 @@ test "bad input is refused with the reason" with scenarios {
     expect run_with("212.40", "-2") == refusal(`"essential[1].amount": must be 0 to 1000000000`)
     expect run_with(`"paid_by": "Ann"`, `"paid_by": "Bo"`)
       == refusal("Medicine is paid by Bo, who isn't the parent or a sibling")
+    expect run_with(`"Cara"`, `"ANN"`) == refusal("two people are named ANN")
+    expect run_with(`["Ann"]`, `["Mom"]`)
+      == refusal("Bathing is limited to Mom, who isn't a sibling")
     expect run_command("--effort 0 in").exit_code == 2
   })
 }

@@ -20,6 +20,8 @@ pub fn Plan.uncovered(self) -> List<Coverage> { @coverage.filter(row => row.unco
 
 // Fails with a `household.Mistake` if a name doesn't stand for exactly one person.
 pub fn make(family: Household, effort: Size = default_effort) -> Plan {
+  claim succeeds == family.has_sound_names()
+
   // Nobody is asked for more money or hours than they offered, and only turns earn time credit.
   claim if succeeds {
     0 <= result.parent_cash <= family.parent.money
