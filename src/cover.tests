@@ -57,6 +57,18 @@ test "while a bill is unpaid, optional needs get spare time but no money" {
   expect cover.reasons == [:no_room, :held_back, none, :held_back]
 }
 
+test "while a bill is unpaid, an optional need gets free help, but not a single cent" {
+  cover = cover_of(
+    family(
+      [sibling("Ann", 100, 2)],
+      [task("Lawn", 2, hire: 30), bill("Rent", 101)],
+      [bill("Stamp", 0.01), task("Ride", 3, hire: 0)],
+    )
+  )
+
+  expect cover.reasons == [none, :no_room, :held_back, none]
+}
+
 test "while a bill is unpaid, as little as possible goes on hired help" {
   cover = cover_of(
     family(

@@ -51,6 +51,63 @@ test "the search finds a way exactly when trying everything does" {
   expect 1000 < found < 2500  // Both answers are well represented.
 }
 
+// The least money that the jobs can be done for, by keeping each way to leave the siblings' hours.
+fn least_money(jobs: [Job], hours: [Size]) -> Size {
+  var states = Map<List<Size>, Size>()
+  states[copy hours] = 0
+  for job in jobs {
+    for _ in 0..job.times {
+      var next = Map<List<Size>, Size>()
+      for left, spent in states {
+        for source in 0..=left.size {
+          var after = copy left, total = spent
+          cost = job.costs[source] else continue
+          if source == left.size {
+            total += cost
+          } else if cost <= left[source] {
+            after[source] -= cost
+          } else {
+            continue
+          }
+
+          next[after] = min(total, next.get(after) else total)
+        }
+      }
+
+      states = next
+    }
+  }
+
+  states.values().min() else panic("every job can be hired out")
+}
+
+// These have enough jobs for the search to reach one position twice, with different money left.
+test "a longer list of jobs fits in the least money that it can be done for, and in no less" {
+  var rng = random.new(2)
+  for _ in 0..300 {
+    hours = List.filled_by(rng.between(1, 3), _ => Size(rng.between(5, 15)))
+    jobs = List.filled_by(rng.between(6, 12), _ => Job {
+      times: rng.between(1, 2),
+      costs: List.filled_by(
+        hours.size + 1,
+        at => some(Size(rng.between(2, if at < hours.size { 6 } else { 99 }))),
+      ),
+    })
+
+    least = least_money(jobs, hours)
+    :found(counts) = search(jobs, hours + [least], plenty) else panic("a way was missed")
+    expect_valid(jobs, hours + [least], counts)
+    if least > 0 {
+      expect search(jobs, hours + [Size(least - 1)], plenty) == :impossible
+    }
+  }
+}
+
+test "a search that's too deep for the stack gives up, and doesn't call the jobs impossible" {
+  jobs = List.filled(1100, Job { times: 1, costs: [1, 1, none] })
+  expect search(jobs, [600, 600, 0], plenty) == :gave_up
+}
+
 test "a tight fit is found where the largest-first rule fails" {
   jobs = [Job { times: 2, costs: [3, 3, none] }, Job { times: 4, costs: [2, 2, none] }]
   expect search(jobs, [7, 7, 0], plenty) == :found([[1, 1, 0], [2, 2, 0]])

@@ -16,7 +16,12 @@ pub data Plan {
   payments: List<Payment>,  // These leave everyone out of pocket by just their own cash share.
 }
 
-pub fn Plan.uncovered(self) -> List<Coverage> { @coverage.filter(row => row.uncovered > 0) }
+pub fn Plan.uncovered(self) -> List<Coverage> {
+  claim every row in @coverage { result.has(row) == (row.uncovered > 0) }
+  claim result.size == @coverage.count(row => row.uncovered > 0)
+
+  @coverage.filter(row => row.uncovered > 0)
+}
 
 // Fails with a `household.Mistake` if a name doesn't stand for exactly one person.
 pub fn make(family: Household, effort: Size = default_effort) -> Plan {

@@ -113,6 +113,14 @@ test "a bill that the search gave up on gets the money that's freed, and nothing
   expect made.uncovered().is_empty()
 }
 
+test "the loads are balanced again once such a need is covered" {
+  people = [sibling("Ann", 0, 2), sibling("Ben", 0, 2), sibling("Cy", 0, 100)]
+  shop = task("Shop", 2, 2)
+  calls = Need.task(Task { name: "Call", hours: 1, times: 2, only: ["Ann", "Ben"] })
+  home = each(family(people, [shop, calls]), family(people, [shop], [calls]))
+  expect make(home, effort: 0).coverage.map(row => row.turns) == [[0, 0, 2], [1, 1, 0]]
+}
+
 // A small family whose money and hours are often just enough, or just too little.
 fn small_family(edit rng: random.Rng) -> Household {
   names: List<Name> = ["Ann", "Ben", "Cy"]
