@@ -61,6 +61,19 @@ def rows_of(section):
     return [re.split(r"  +", line.strip()) for line in section.splitlines()[1:] if line != "  none"]
 
 
+def check_priority(family, covered, uncovered):
+    essential = {need["name"]: need for need in family["essential"]}
+    optional_rows = [row for row in covered if row[0] not in essential]
+    for name, priority, _, why in uncovered:
+        assert priority == ("ESSENTIAL" if name in essential else "optional"), name
+        if name not in essential:
+            continue
+        if "amount" in essential[name] or "hire_price" in essential[name]:
+            assert not any(cost for _, _, *cost in optional_rows), name
+        if "--effort" in why:
+            assert not optional_rows, name
+
+
 # Returns the printed plan.
 def check(family):
     source = json.dumps(family)
@@ -79,6 +92,7 @@ def check(family):
         paid = 1 if need["type"] == "bill" else turns.pop("hired", 0)
         occasions[name] = paid + sum(turns.values())
         if paid:
+            assert how.endswith(f"charged to {need['paid_by']}"), name
             assert number(cost[0]) == paid * need["amount" if "amount" in need else "hire_price"]
             out_of_pocket[need["paid_by"]] += number(cost[0])
         for who, times in turns.items():
@@ -87,6 +101,10 @@ def check(family):
             hours[who] += times * (need["hours"] + travel)
     assert number(covered[-1][1]) == sum(out_of_pocket.values())
 
+    spent = sum(out_of_pocket.values())
+    assert number(ran.stdout.split()[-1]) == sum(each["money"] for each in people.values()) - spent
+
+    check_priority(family, covered[:-1], uncovered)
     for name, _, missing, _ in uncovered:
         occasions[name] += int(missing.split()[0]) if " of " in missing else 1
     for name, need in needs.items():
@@ -103,6 +121,7 @@ def check(family):
         if time:
             assert number(time[0].split()[0]) == hours[name] <= people[name]["hours"], name
             assert number(time[1]) == hours[name] * family["hour_value"], name
+            assert number(time[2]) == out_of_pocket[name] + number(time[1]), name
 
     return ran.stdout
 
@@ -112,3 +131,19 @@ for seed in range(200):
     assert "--effort" not in plan, f"the search gave up on family {seed}"
 
 check(make_family(0, sibling_count=12, task_count=60, bill_count=1000))
+
+# The search gives up on an essential need in each of these. In the first two, saving money then
+# frees enough to pay for it, and it used to be left unpaid all the same.
+for seed, is_covered in [(199, True), (393, True), (338, False)]:
+    family = make_family(seed, sibling_count=6, task_count=16, bill_count=2)
+    if is_covered:
+        family.update(essential=family["essential"] + family["optional"], optional=[])
+    assert ("ESSENTIAL" not in check(family)) == is_covered, seed
+
+# A plan that couldn't be written isn't a success. Only some systems have this device.
+if os.path.exists("/dev/full"):
+    source = json.dumps(make_family(0, sibling_count=2, task_count=3, bill_count=1)).encode()
+    with open("/dev/full", "w") as full:
+        command = [os.environ["PROGRAM"], "-"]
+        ran = subprocess.run(command, input=source, stdout=full, stderr=subprocess.PIPE)
+    assert ran.returncode == 2 and ran.stderr.startswith(b"parent-care: "), ran
