@@ -55,9 +55,7 @@ pub fn split(total: Size, stakes: [Stake]) -> List<Cents> {
   }
 
   // Everyone ends up within a cent of the same level, which is why any two loads are even.
-  prove every i in 0..stakes.size { stakes[i].is_at(level, shares[i]) } by {
-    between_levels(stakes[i], level, shares[i])
-  }
+  prove every i in 0..stakes.size { stakes[i].is_at(level, shares[i]) }
 
   prove every i in 0..stakes.size {
     every j in 0..stakes.size {
@@ -102,11 +100,6 @@ fn level_for(total: Size, stakes: [Stake]) -> Level {
 spec fn Stake.is_at(self, level: Int, paid: Int) -> Bool {
   (paid <= 0 or (paid + @credit - 1) * full_level <= level * @capacity)
     and (paid >= @money or level * @capacity <= (paid + @credit + 1) * full_level)
-}
-
-proof fn between_levels(stake: Stake, level: Level, paid: Int) {
-  require level < full_level, stake.cash_at(level) <= paid <= stake.cash_at(level + 1)
-  claim stake.is_at(level, paid)
 }
 
 proof fn same_level(level: Level, payer: Stake, paid: Int, other: Stake, other_paid: Int) {
