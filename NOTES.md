@@ -12,9 +12,11 @@
 1. Nobody is asked for more money or more hours than they offered, and that includes the parent.
 2. What everyone contributes adds up to the covered bills and hired help, to the cent.
 3. Each visit is made by one sibling, or hired, or listed as uncovered. It's never credited as both
-   time and cash.
-4. Optional spending never displaces an essential need.
-5. After the settling payments, everyone is out of pocket by exactly their contribution.
+   time and cash, and a task with `only` goes to nobody else.
+4. Optional spending never displaces an essential need. No essential need is left uncovered that
+   would fit in the hours or money that the other essential needs leave.
+5. After the settling payments, everyone is out of pocket by exactly their contribution. Each
+   payment is above zero, and goes straight from someone who owes to someone who is owed.
 6. Nobody pays cash while a sibling who has money left carries a lighter load for what they can
    spare.
 
@@ -22,13 +24,17 @@
 - An essential need that can't be covered doesn't stop later essential ones from being covered, even
   if that uses money that it was short of. A task may be covered for only some of its occasions.
 - While an essential need that has a price is uncovered, as little as possible is spent on hired
-  help, and optional needs get only spare hours or help that's free.
+  help, and optional needs get only spare hours or help that's free. If the search for the cheapest
+  arrangement gives up, the cheapest that it found is used, and the plan doesn't say so.
+- While money is held, an uncovered optional need is listed as held back if it has a price, even one
+  that the family couldn't meet. If it has none, it's listed as short of hours, even if hiring out
+  another task would free them.
 - If the search gives up on an essential need, no optional need is covered at all.
 - A need that the search gave up on still gets any hours or money that later rearranging frees.
 - The parent's load counts when deciding whether to hire, so their spare money buys help only where
   it's cheap beside the time that it saves.
-- A sibling's money limit is on what they're out of pocket after settling. Bills that the family
-  charges to their account may come to more until then.
+- Each person's money limit, the parent's too, is on what they're out of pocket after settling.
+  Bills that the family charges to their account may come to more until then.
 - Each occasion of a task is its own trip, and is done whole by one person. No dates are chosen.
 - Odd cents go to the siblings who are listed first.
 - Two people can't have the same name, even in different case. `paid_by` and `only` have to spell a

@@ -35,9 +35,10 @@ A bill or hired help is charged to the parent's account, unless its `paid_by` na
    even. This finds a good arrangement, which isn't always the best.
 
 Fitting tasks into hours is a hard search. Random families of up to four siblings and ten kinds of
-task get an exact answer in well under a second. With more, when offers are tight, the search may
-give up on a need. The plan then says so, and `--effort 10` searches ten times as long. Hundreds of
-tasks that barely fit can take a minute.
+task nearly always get an exact answer in well under a second. When offers are tight, the search may
+give up on a need, as it did for 3 of 6,000 such families, and for 20 of 400 with six siblings and
+16 tasks. The plan then says so, and `--effort 10` searches ten times as long. Hundreds of tasks
+that barely fit can take a minute, and past about 1,000 the search can give up at any effort.
 
 ## As a library
 ```stet
@@ -53,20 +54,44 @@ You can also build a `household.Household` directly. A `Plan` has `coverage`, `p
 `shares`, `payments` and `uncovered()`, and `report.text` writes it out.
 
 ## What's proved
-These hold for every plan that `plan.make` returns:
+`plan.make` refuses a household exactly when two people share a name, `paid_by` names someone
+outside the family, or `only` names someone who isn't a sibling. These hold for every plan that it
+returns:
 - Contributions equal the covered bills and hired help, to the cent, and the parent's go first.
 - Nobody, the parent included, contributes more money than they offered, or less than nothing.
 - A sibling's time credit is the value of the tasks that they're given, with travel, to the nearest
   cent. Hired help earns nobody any time.
-- After the settling payments, everyone is out of pocket by exactly their contribution.
 - Nobody pays cash while a sibling who has money left has a lighter load, give or take a cent each.
+- After the settling payments, everyone is out of pocket by exactly their contribution.
+- Each payment is above zero, and goes from someone who owes to someone who is owed. Nobody both
+  sends and receives, or sends more in all than they offered.
+- `uncovered()` lists just the needs that have an uncovered occasion.
 
-The search isn't proved, so its answer is **checked on every call**, and a bug there would stop the
-program. It's proved that no plan is returned unless:
+Once the command has printed a plan, its exit code is 0 if every essential need is covered, and 1 if
+not, whatever the reason. It multiplies the search's effort by `--effort`.
+
+### Checked on every call
+The search isn't proved, so its answer is checked, and a bug that broke one of these rules would
+stop the program. It's proved that no plan is returned unless:
 - Nobody has more hours than they offered, and the spending is within what was offered.
-- Each occasion of each need is counted once: done by a sibling, paid for, or uncovered.
+- Each occasion of each need is counted once: done by a sibling, paid for, or uncovered. A need has
+  a reason exactly when some of it is uncovered.
+- A task with `only` goes to nobody else, a task with no price isn't hired out, and nobody works off
+  a bill.
 - Each essential need is covered as fully as it was before the optional needs were looked at.
+- No uncovered essential need would fit in the hours or money that are left, even with every
+  optional need dropped.
+- Optional needs get no money while an essential need with a price is uncovered, and get nothing at
+  all if the plan says that the search gave up on an essential need.
+- Apart from what's held back in those two ways, no uncovered optional need would fit in what's left.
 
-These are **only tested**: that a sound household always gets a plan; that a need is uncovered only
-if it can't fit, is held back or the search gave up (against a model that tries everything); who is
-able to do a task; how well tasks are balanced; reading the JSON; and the printed plan.
+"Would fit" means with the other tasks left where they are. Whether moving them would make room is
+only tested.
+
+### Only tested
+- That no household with sound names stops the program, at one of those checks or elsewhere.
+- Against a model that tries everything, on small families: that needs are covered in their order,
+  that no rearranging would fit in a need that's said to have no room, that the reasons are the
+  right ones, and that the least is spent while money is held.
+- How well tasks are balanced, and that a higher `--effort` finds more.
+- Reading the JSON, the printed plan, and the messages and exit code for bad input or failed output.
