@@ -83,7 +83,7 @@ stop the program. It's proved that no plan is returned unless:
   optional need dropped.
 - Optional needs get no money while an essential need with a price is uncovered, and get nothing at
   all if the plan says that the search gave up on an essential need.
-- Apart from what's held back in those two ways, no uncovered optional need would fit in what's left.
+- Unless it's held back in one of those ways, no uncovered optional need would fit in what's left.
 
 "Would fit" means with the other tasks left where they are. Whether moving them would make room is
 only tested.
