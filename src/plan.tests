@@ -94,6 +94,23 @@ test "two siblings trade tasks when neither has room to take one first" {
   expect turns_of(home) == [[0, 1], [1, 0]]
 }
 
+test "a long stay is traded for many short errands, whoever is listed first" {
+  near = sibling("Near", 0, 25)
+  far = sibling("Far", 0, 40, travel: 3)
+  needs = [task("Weekend", 24), task("Errand", 1, 10)]
+  expect turns_of(family([far, near], needs)) == [[1, 0], [0, 10]]
+  expect turns_of(family([near, far], needs)) == [[0, 1], [10, 0]]
+}
+
+test "such a trade is made even if it adds a little to one sibling, and may take several tasks" {
+  home = family(
+    [sibling("Near", 0, 10), sibling("Far", 0, 9, travel: 1)],
+    [task("Hospital", 8), task("Pills", 0.25, 7), task("Mail", 0.25, 7)],
+  )
+
+  expect turns_of(home) == [[0, 1], [7, 0], [7, 0]]
+}
+
 // With no effort, the search gives up on whatever doesn't fit at once. Ann is given both trips to
 // the shop, and is only relieved of one when the loads are balanced.
 fn busy_ann(essential: List<Need>, optional: List<Need> = []) -> Household {
