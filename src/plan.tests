@@ -334,6 +334,12 @@ test "optional needs never change what's essential, even when the search gives u
   }
 }
 
+fn strain_of(made: Plan, home: Household) -> F64 {
+  var used = made.shares.map(share => Size(share.hours.units))
+  used.push(total_cost(made.coverage).units)
+  balance.strain(home, used)
+}
+
 // The least strain of any way to arrange these occasions, by trying them all.
 fn least_strain(home: Household, occasions: [Need], used: [Size]) -> F64 {
   [need, ..] = occasions else return balance.strain(home, used)
@@ -359,13 +365,100 @@ test "balancing nearly always finds the best arrangement for a small family" {
     occasions = made.coverage.flat_map(row => List.filled(row.need.times(), row.need))
     if home.siblings.size < 2 or occasions.size < 4 or not made.uncovered().is_empty() { continue }
 
-    var used = made.shares.map(share => Size(share.hours.units))
-    used.push(total_cost(made.coverage).units)
-    best = least_strain(home, occasions, used.map(_ => Size(0)))
+    best = least_strain(home, occasions, List.filled(home.siblings.size + 1, Size(0)))
     tried += 1
-    if balance.strain(home, used) > best * 1.001 { missed += 1 }
+    if strain_of(made, home) > best * 1.001 { missed += 1 }
   }
 
   // In these three, the better arrangement takes several shifts at once that don't form a chain.
   expect missed <= 3
+}
+
+// A month with a long stay and many short errands, which the siblings may have to travel for.
+fn mixed_family(edit rng: random.Rng) -> Household {
+  names: List<Name> = ["Ann", "Ben", "Cy"]
+  siblings = List.filled_by(
+    rng.between(2, 3),
+    at => sibling(
+      names[at],
+      Money.units(rng.below(3) * 5000),
+      Hours.units(100 * rng.between(8, 24)),
+      travel: Hours.units(50 * rng.below(4)),
+    ),
+  )
+
+  var needs = [
+    mixed_task(edit rng, quarters: rng.between(24, 48), times: rng.between(1, 2)),
+    mixed_task(edit rng, quarters: rng.between(1, 4), times: rng.between(4, 10)),
+    mixed_task(edit rng, quarters: rng.between(1, 8), times: rng.below(5)),
+    bill("Bill", Money.units(rng.below(3) * 3000)),
+  ]
+
+  rng.shuffle(edit needs)
+  cut = rng.between(2, 4)
+  family(siblings, needs[..cut], needs[cut..], Money.units(rng.below(3) * 10_000))
+}
+
+fn mixed_task(edit rng: random.Rng, quarters: Int, times: Int) -> Need {
+  price: Amount = Money.units(quarters * rng.between(400, 1000))
+  :task(Task {
+    name: "Task",
+    hours: Hours.units(25 * quarters),
+    times,
+    remote: rng.chance(0.2),
+    hire_price: if rng.chance(0.4) { price } else { none },
+  })
+}
+
+// What could be left of `start` after covering just what the plan covers, in every way there is.
+fn ways_to_cover(made: Plan, home: Household, start: Left) -> Set<Left> {
+  var states = Set.of([start])
+  for row in made.coverage {
+    for _ in 0..row.need.times() - row.uncovered {
+      states = after_one(row.need, home, states, true)
+    }
+  }
+
+  states
+}
+
+fn all_given(made: Plan) -> Left {
+  Left { hours: made.shares.map(share => Hours(share.hours)), money: total_cost(made.coverage) }
+}
+
+test "no hours or money could be saved without adding to someone's hours or to the spending" {
+  var rng = random.new(6)
+  for _ in 0..3000 {
+    home = if rng.chance(0.8) { mixed_family(edit rng) } else { small_family(edit rng) }
+    made = make(home)
+    nothing = Left { hours: home.siblings.map(_ => Hours.units(0)), money: 0 }
+    expect ways_to_cover(made, home, all_given(made)).keys() == [nothing]
+  }
+}
+
+fn strain_leaving(left: Left, home: Household) -> F64 {
+  var used =
+    List.filled_by(left.hours.size, at => Size((home.siblings[at].hours - left.hours[at]).units))
+
+  used.push((home.funds() - left.money).units)
+  balance.strain(home, used)
+}
+
+test "with long and short tasks, 99 plans in 100 come within 5% of the least strain" {
+  var rng = random.new(7), tried = 0, missed = 0
+  while tried < 1000 {
+    home = mixed_family(edit rng)
+    made = make(home)
+    if not made.uncovered().is_empty() { continue }
+
+    var best = F64.infinity()
+    for left in ways_to_cover(made, home, all_offered(home)) {
+      best = min(best, strain_leaving(left, home))
+    }
+
+    tried += 1
+    if strain_of(made, home) > best * 1.05 { missed += 1 }
+  }
+
+  expect missed <= 10
 }
