@@ -8,7 +8,7 @@ import ./shares
 // In a chain of shifts, each receiver passes something else on, so a swap is a chain of two.
 const longest_chain = 3
 
-// The most occasions of a task that one shift moves, as in three errands for one long visit.
+// The most occasions of a task that one shift moves, unless it's to make room in a trade.
 const largest_lot = 3
 
 // Splitting the cash looks at each sibling about this many times.
@@ -19,8 +19,8 @@ data Shift { job: Size, from: Size, to: Size, count: Size }
 
 type Balancer { family: read Household, rota: Rota, strain: F64, effort_left: Int }
 
-// Stops when no chain of shifts lowers the strain, which isn't always the best of all arrangements.
-// Once the effort is spent, it only tries single shifts.
+// Stops when no chain of shifts or trade lowers the strain, which isn't always the best of all
+// arrangements. Once the effort is spent, it only tries single shifts.
 pub fn improve(take rota: Rota, family: Household, effort: Size) -> Rota {
   var state = Balancer { family, strain: strain(family, rota.used), rota, effort_left: effort }
 
@@ -30,6 +30,7 @@ pub fn improve(take rota: Rota, family: Household, effort: Size) -> Rota {
     before = state.strain
     var chain = List<Shift>()
     for source in 0..state.rota.limits.size { state.try_chains(edit chain, source, length) }
+    if length == 2 { state.try_trades() }
     length = if state.strain < before { 1 } else { length + 1 }
   }
 
@@ -76,6 +77,55 @@ fn Balancer.try_chains(edit self, edit chain: List<Shift>, from: Size, length: S
 
     chain.truncate(chain.size - 1)
   }
+}
+
+// In a trade, whoever receives a shift passes on any number of other occasions, as in one long stay
+// for a month of errands. They all go to one place, which may be where the shift came from.
+fn Balancer.try_trades(edit self) {
+  for from in 0..@rota.limits.size {
+    for first in shifts_from(@rota, from) {
+      for onward in 0..@rota.limits.size {
+        if onward == first.to { continue }
+        while @effort_left > 0 and @try_trade(first, onward) {}
+      }
+    }
+  }
+}
+
+// Passes on one more occasion at a time, and makes the first such trade that lowers the strain.
+fn Balancer.try_trade(edit self, first: Shift, onward: Size) -> Bool {
+  @effort_left -= @rota.jobs.size
+  var room = @rota.room(onward)
+  if onward == first.from { room += first.count * @rota.jobs[first.job].cost(onward) }
+
+  var trade: List<Shift> = [first]
+  for job in jobs_to_pass(@rota, first.to, onward) {
+    most = @rota.jobs[job].most_that_fit(onward, room, @rota.counts[job][first.to])
+    if job == first.job or most == 0 { continue }
+
+    trade.push(Shift { job, from: first.to, to: onward, count: 0 })
+    for count in 1..=most {
+      trade[trade.size - 1].count = count
+      @effort_left -= trade.size
+      if @try_shifts(trade) { return true }
+    }
+
+    room -= most * @rota.jobs[job].cost(onward)
+  }
+
+  false
+}
+
+// The jobs that one source could pass to another. The first frees the most for what it takes up.
+fn jobs_to_pass(rota: Rota, from: Size, to: Size) -> List<Size> {
+  var jobs = List<Size>()
+  for at, job in rota.jobs {
+    if rota.counts[at][from] > 0 and job.costs[to] is not none { jobs.push(at) }
+  }
+
+  // Only free help costs nothing, and then the other cost doesn't, so this is never 0/0.
+  jobs.sort_by(at => F64(rota.jobs[at].cost(to)) / F64(rota.jobs[at].cost(from)))
+  jobs
 }
 
 // Every shift out of a source, whether or not there's room for it.
