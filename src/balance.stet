@@ -14,6 +14,9 @@ const largest_lot = 3
 // Splitting the cash looks at each sibling about this many times.
 const strain_effort = 50
 
+// Trimming searches once for each source in every plan, so each search gets less of the effort.
+const trim_divisor = 10
+
 // Some occasions of one job, going from one source to another.
 data Shift { job: Size, from: Size, to: Size, count: Size }
 
@@ -34,6 +37,8 @@ pub fn improve(take rota: Rota, family: Household, effort: Size) -> Rota {
     length = if state.strain < before { 1 } else { length + 1 }
   }
 
+  // Some savings take many changes at once, which only the exact search finds.
+  state.rota.trim(effort / trim_divisor)
   state.rota
 }
 

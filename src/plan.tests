@@ -111,6 +111,26 @@ test "such a trade is made even if it adds a little to one sibling, and may take
   expect turns_of(home) == [[0, 1], [7, 0], [7, 0]]
 }
 
+test "hours and money are saved even where no chain of shifts or trade leads there" {
+  taxes = Need.task(Task { name: "Taxes", hours: 2, times: 2, remote: true, hire_price: 52 })
+  home = Household {
+    ..family(
+      [sibling("Ann", 0, 9), sibling("Ben", 130, 6, travel: 0.5), sibling("Cy", 140, 8, travel: 3)],
+      [
+        task("Bath", 1.5, 8),
+        task("Pills", 0.25, 22, hire: 12),
+        task("Mail", 0.25, 4, hire: 14),
+        taxes,
+        bill("Rent", 200),
+      ],
+      parent_money: 160,
+    ),
+    hour_value: 25,
+  }
+
+  expect all_given(make(home)) == Left { hours: [9, 6, 6.5], money: 420 }
+}
+
 // With no effort, the search gives up on whatever doesn't fit at once. Ann is given both trips to
 // the shop, and is only relieved of one when the loads are balanced.
 fn busy_ann(essential: List<Need>, optional: List<Need> = []) -> Household {

@@ -62,21 +62,41 @@ pub fn Rota.add(edit self, job: Job, effort: Int) -> Fit {
 // Rearranges the jobs to spend as little as the search can find, and allows no more from then on.
 pub fn Rota.hold_money(edit self, effort: Int) {
   purse = @purse()
-  var least = 0
-  while least < @used[purse] {
-    var limits = copy @limits
-    limits[purse] = (least + @used[purse]) / 2
-    match packing.search(@jobs, limits, effort) {
-      :found(counts) => @adopt(counts)
-      :impossible | :gave_up => least = limits[purse] + 1
-    }
-  }
-
+  @use_least(purse, copy @limits, effort)
   @limits[purse] = @used[purse]
 }
 
 // Undoes `hold_money`, given the cents that the rota began with.
 pub fn Rota.release_money(edit self, cents: Size) { @limits[@purse()] = cents }
+
+// Rearranges the jobs until the search can't take less from any source without taking more from
+// another.
+pub fn Rota.trim(edit self, effort: Int) {
+  for source in 0..@limits.size {
+    if @used[source] == 0 { continue }
+
+    // There's seldom anything to save, and one search can show that.
+    var limits = copy @used
+    limits[source] -= 1
+    if @try_within(limits, effort) { @use_least(source, limits, effort) }
+  }
+}
+
+// Bisects for the least that one source has to give, with the others kept within `limits`.
+fn Rota.use_least(edit self, source: Size, take limits: List<Size>, effort: Int) {
+  var least = 0
+  while least < @used[source] {
+    limits[source] = (least + @used[source]) / 2
+    if not @try_within(limits, effort) { least = limits[source] + 1 }
+  }
+}
+
+// Rearranges the jobs to fit these limits, if the search finds a way.
+fn Rota.try_within(edit self, limits: [Size], effort: Int) -> Bool {
+  :found(counts) = packing.search(@jobs, limits, effort) else return false
+  @adopt(counts)
+  true
+}
 
 // The caller sees to it that the sources end up within their limits.
 pub fn Rota.move(edit self, job: Size, from: Size, to: Size, count: Size) {
