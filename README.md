@@ -41,20 +41,21 @@ give up on a need, as it did for 3 of 6,000 such families, and for 20 of 400 wit
 that barely fit can take a minute, and past about 1,000 the search can give up at any effort.
 
 ## As a library
+In your own project, run `stet add DIR family/parent_care`, where DIR is this folder.
 ```stet
-import ./household
-import ./plan
+import family/parent_care
 
-fn payments(source: [u8]) -> List<Text> {
-  made = plan.make(household.read(source))
+pub fn payments(source: [u8]) -> List<Text> {
+  made = parent_care.make_plan(parent_care.read(source))
   made.payments.map(payment => "{payment.from} pays {payment.to} {payment.amount}")
 }
 ```
-You can also build a `household.Household` directly. A `Plan` has `coverage`, `parent_cash`,
-`shares`, `payments` and `uncovered()`, and `report.text` writes it out.
+You can also build a `Household` directly. A `Plan` has `coverage`, `parent_cash`, `shares`,
+`payments` and `uncovered()`, and `parent_care.text` writes it out.
+[parent_care.stet](parent_care.stet) lists all that you can use.
 
 ## What's proved
-`plan.make` refuses a household exactly when two people share a name, `paid_by` names someone
+The planner refuses a household exactly when two people share a name, `paid_by` names someone
 outside the family, or `only` names someone who isn't a sibling. These hold for every plan that it
 returns:
 - Contributions equal the covered bills and hired help, to the cent, and the parent's go first.

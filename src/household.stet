@@ -80,7 +80,7 @@ pub Mistake is Shown {
 pub fn read(source: [u8]) -> Household { json.decode_strict<Household>(source) }
 
 // Fails unless each name stands for exactly one person.
-pub fn Household.check_names(self) {
+pub fn Household.check_names(self) fails Mistake {
   claim succeeds == @has_sound_names()
 
   @check_people()

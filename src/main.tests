@@ -24,7 +24,6 @@ test "the example's plan is printed" with scenarios {
   })
 }
 
-// This is README.md's example of the library.
 fn payments(source: [u8]) -> List<Text> {
   made = plan.make(household.read(source))
   made.payments.map(payment => "{payment.from} pays {payment.to} {payment.amount}")

@@ -1,4 +1,4 @@
-// The library's entry point: `plan.make(household)` returns the month's plan.
+// Puts the month's plan together, and states the rules that every plan keeps.
 import ./cover
 import ./coverage { Coverage, rows_of, total_charged, total_cost, total_hours }
 import ./household { Household, Money }

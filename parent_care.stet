@@ -1,0 +1,54 @@
+// Divides an aging parent's bills and errands among their adult children. This is all that another
+// project can import. README.md says what's proved of each plan.
+pub module
+
+import json
+import ./src/cover
+import ./src/coverage
+import ./src/household
+import ./src/plan
+import ./src/report
+import ./src/settle
+import ./src/shares
+
+// What a family tells the planner.
+pub type Household = household.Household
+pub type Parent = household.Parent
+pub type Sibling = household.Sibling
+pub type Need = household.Need
+pub type Bill = household.Bill
+pub type Task = household.Task
+pub type Mistake = household.Mistake
+
+pub type Name = household.Name
+pub type Money = household.Money
+pub type Amount = household.Amount
+pub type Hours = household.Hours
+pub type MonthHours = household.MonthHours
+pub type TaskHours = household.TaskHours
+pub type Times = household.Times
+
+// What the family gets back.
+pub type Plan = plan.Plan
+pub type Coverage = coverage.Coverage
+pub type Reason = cover.Reason
+pub type Share = shares.Share
+pub type Payment = settle.Payment
+
+// The effort allowed for each search. Pass a multiple of it to search for longer.
+pub const default_effort = plan.default_effort
+
+// Reads a household from JSON, and refuses an unknown field.
+pub fn read(source: [u8]) -> Household fails json.Error { household.read(source) }
+
+// Fails if a name doesn't stand for exactly one person.
+pub fn make_plan(family: Household, effort: Size = default_effort) -> Plan fails Mistake {
+  // So all that's proved of `plan.make` holds for this too.
+  claim succeeds == family.has_sound_names()
+  claim if succeeds { result == plan.make(family, effort) }
+
+  plan.make(family, effort)
+}
+
+// Writes this family's plan as the command prints it.
+pub fn text(family: Household, made: Plan) -> Text { report.text(family, made) }
