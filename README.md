@@ -32,13 +32,15 @@ A bill or hired help is charged to the parent's account, unless its `paid_by` na
    hours, travel included, and their *load* is that as a part of all that they offered. Cash is
    split to make the loads even.
 3. Tasks are shifted among the siblings and hired help while that makes the loads lighter or more
-   even. This finds a good arrangement, which isn't always the best.
+   even. Then a search saves any hours or money that it can without asking more of anyone. This
+   finds a good arrangement, which isn't always the best, and can depend on the siblings' order.
 
 Fitting tasks into hours is a hard search. Random families of up to four siblings and ten kinds of
 task nearly always get an exact answer in well under a second. When offers are tight, the search may
 give up on a need, as it did for 3 of 6,000 such families, and for 20 of 400 with six siblings and
-16 tasks. The plan then says so, and `--effort 10` searches ten times as long. Hundreds of tasks
-that barely fit can take a minute, and past about 1,000 the search can give up at any effort.
+16 tasks. With tasks that come up several times a day, it was about 1 in 100. The plan then says so,
+and `--effort 10` searches ten times as long. Hundreds of tasks that barely fit can take a minute,
+and past about 1,000 the search can give up at any effort.
 
 ## As a library
 In your own project, run `stet add DIR family/parent_care`, where DIR is this folder.
@@ -59,7 +61,8 @@ The planner refuses a household exactly when two people share a name, `paid_by` 
 outside the family, or `only` names someone who isn't a sibling. These hold for every plan that it
 returns:
 - Contributions equal the covered bills and hired help, to the cent, and the parent's go first.
-- Nobody, the parent included, contributes more money than they offered, or less than nothing.
+- Nobody, the parent included, contributes more money than they offered, or less than nothing. Until
+  the payments are made, the bills that are charged to someone's account can come to more.
 - A sibling's time credit is the value of the tasks that they're given, with travel, to the nearest
   cent. Hired help earns nobody any time.
 - Nobody pays cash while a sibling who has money left has a lighter load, give or take a cent each.
@@ -77,8 +80,8 @@ stop the program. It's proved that no plan is returned unless:
 - Nobody has more hours than they offered, and the spending is within what was offered.
 - Each occasion of each need is counted once: done by a sibling, paid for, or uncovered. A need has
   a reason exactly when some of it is uncovered.
-- A task with `only` goes to nobody else, a task with no price isn't hired out, and nobody works off
-  a bill.
+- A task with `only` goes to no other sibling, though it may be hired out. A task with no price
+  isn't hired out, and nobody works off a bill.
 - Each essential need is covered as fully as it was before the optional needs were looked at.
 - No uncovered essential need would fit in the hours or money that are left, even with every
   optional need dropped.
@@ -92,7 +95,10 @@ only tested.
 ### Only tested
 - That no household with sound names stops the program, at one of those checks or elsewhere.
 - Against a model that tries everything, on small families: that needs are covered in their order,
-  that no rearranging would fit in a need that's said to have no room, that the reasons are the
-  right ones, and that the least is spent while money is held.
-- How well tasks are balanced, and that a higher `--effort` finds more.
+  that no rearranging would fit in a need that's said to have no room (short of spending money
+  that's held), that the reasons are the right ones, that the least is spent while money is held,
+  and that no hours or money could be saved without adding to someone's hours or to the spending.
+- Who does which task, and what's hired. The proofs would allow one sibling to do it all, within
+  their offer. On small families, about 99 plans in 100 come close to the best balance.
+- That a higher `--effort` finds more, and that another project can add the library and call it.
 - Reading the JSON, the printed plan, and the messages and exit code for bad input or failed output.

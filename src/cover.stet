@@ -5,7 +5,7 @@ import ./rota { Fit, Rota, job_for }
 
 // Why some of a need is uncovered.
 pub type Reason =
-  | no_room       // No arrangement fits it in beside the needs that come before it.
+  | no_room       // No arrangement fits it in beside earlier needs, and any money that's held.
   | held_back     // It's optional, and what it would use is kept for an uncovered essential need.
   | search_limit  // No arrangement was found in the effort allowed, though there may be one.
 
