@@ -1,40 +1,35 @@
 # Notes
 
 ## Open questions for the owner
-- **Can part of a bill be paid?** Here it can't, since half a premium often buys nothing. To allow
-  installments, list them as separate bills.
-- **Is a sibling ever paid for time?** Here not. Time lowers the cash that a sibling owes, as far as
-  zero, and the rest is evened out by who does which task.
-- **May leftover money go to optional needs while an essential one is uncovered?** Here it may not,
-  if that need has a price, even though the leftover is too little to pay for it.
-- **May help be hired for more than the time that it saves is worth?** Here it may, if that evens
-  the loads. If the parent can spare 3,000 and Ann offers 10 hours at 25, two of four two-hour jobs
-  are hired out at 150 each. The alternative is to pay over the hour's value only for lack of hours.
-- **May someone have to advance more than they offered?** Here they may. A sibling who offers
-  nothing can have rent of 900 charged to their account, and wait to be repaid. The alternative is
-  to warn of it, or to have the others pay first.
-- **Should the plan say when it isn't sure that it spends the least?** Here it doesn't. While money
-  was held, 3 of 1,000 random families spent more than a higher effort did, at worst 12 in 3,588.
-  Saying so would add a warning to some plans that are already the cheapest.
-- **Should an optional need's reason say whether it would fit if no money were held?** Here it
-  doesn't. A chair for 1,500 is "held back" when only 100 is held, and "nobody has the hours" for a
-  walk that hiring out the lawn would make room for. Telling these apart takes a second search.
-- **Does anyone list over 1,000 separate tasks?** Here it's assumed not. Past that, the plan can
-  suggest a higher `--effort` that won't help. Using `times` for repeated tasks avoids it.
+- **What if a statement carries out more than 1,000,000,000?** Here it prints the exact amount, so
+  that the amounts add up to zero, and next month's household refuses it. It takes a month's burden
+  of that order, or an amount that was already near the limit.
+- **May a sibling who is behind pay for dear help that relieves someone else?** Here they may, since
+  it evens the loads. They aren't made to pay for help that only replaces cheaper time of their own.
 
 ## Rules that must always hold
-1. Nobody is asked for more money or more hours than they offered, and that includes the parent.
-2. What everyone contributes adds up to the covered bills and hired help, to the cent.
+1. Whatever is carried, nobody is asked for more money or more hours than they offered, and that
+   includes the parent. A statement credits the hours that were really given, even beyond the offer.
+2. What everyone contributes adds up to the covered bills and hired help, to the cent. In a
+   statement, that's what was really paid.
 3. Each visit is made by one sibling, or hired, or listed as uncovered. It's never credited as both
-   time and cash, and a task with `only` goes to no other sibling.
-4. Optional spending never displaces an essential need. No essential need is left uncovered that
-   would fit in the hours or money that the other essential needs leave.
-5. After the settling payments, everyone is out of pocket by exactly their contribution. Each
-   payment is above zero, and goes straight from someone who owes to someone who is owed.
-6. Nobody pays cash while a sibling who has money left carries a lighter load for what they can
-   spare.
+   time and cash. In a plan, a task with `only` goes to no other sibling.
+4. In a plan, optional spending never displaces an essential need. No essential need is left
+   uncovered that would fit in the hours or money that the other essential needs leave.
+5. After the settling payments, everyone is out of pocket by exactly their contribution, counting in
+   a statement what they paid, sent and received. Each payment is above zero, and goes straight from
+   someone who owes to someone who is owed.
+6. Nobody pays cash while a sibling who has money left has a lighter load. A load is the burden plus
+   what's carried, as a part of what they can spare.
+7. The amounts carried into a month add up to zero, and so do those carried out of it, to the cent.
+8. What's carried doesn't change which needs a plan covers, unless the search gave up. It's never
+   itself paid out, and never makes work or spending that could be saved for free.
 
 ## Other rules
+- A plan pays a bill whole or not at all. To allow installments, list them as separate bills.
+- Nobody is paid for time. It lowers the cash that a sibling owes, as far as zero.
+- While an essential need that has a price is uncovered, the money that's left is held, even if it's
+  too little to pay for that need.
 - An essential need that can't be covered doesn't stop later essential ones from being covered, even
   if that uses money that it was short of. A task may be covered for only some of its occasions.
 - While an essential need that has a price is uncovered, as little as possible is spent on hired
@@ -53,3 +48,10 @@
 - If siblings are equally due an odd cent, it goes to the one who is listed first.
 - Two people can't have the same name, even in different case. `paid_by` and `only` have to spell a
   name exactly, and an unknown field is refused.
+- A sibling who offers nothing has no load and no fair part. They keep what they carried in, plus the
+  value of any hours that they gave.
+- A load is shown to the nearest percent, and a half is rounded away from zero.
+- A record has to spell needs and people exactly. It's refused if it gives `times` for a bill, or has
+  someone send money to themselves.
+- A record's amounts, `hours` and `times` may be 0. An entry with `times` of 0 adds its money or
+  hours and no occasion, as when two people split the price of one hired visit.
