@@ -1,18 +1,25 @@
 // Splits a sum among siblings so that their loads are as even as cash can make them. A sibling's
-// load is their cash plus their time credit, as a fraction of their capacity.
+// load is their cash plus their credit, as a fraction of their capacity. It may be negative, or
+// above 1.
 
 // A level is a load, counted in steps of 1/full_level. No capacity is larger than this, so one step
 // never moves anyone by more than a cent.
-const full_level = 1 << 47
+const level_bits = 47
+const full_level = 1 << level_bits
 
-type Level = Int where 0 <= it <= full_level
 pub type Cents = Int where 0 <= it <= full_level
+pub type Credit = Int where -full_level <= it <= full_level
+
+// The furthest load from zero is the largest credit on a capacity of one cent.
+const max_level: i128 = 1 << 96
+
+type Level = i128 where -max_level <= it <= max_level
 
 pub data Stake {
   money: Cents,     // The most cash that they offered.
-  credit: Cents,    // The value of the time that they're giving.
+  credit: Credit,   // What counts toward their load before any cash.
   capacity: Cents,  // The value of all the money and time that they offered.
-} where money + credit <= capacity
+} where money <= capacity
 
 // Whether `payer` carries no heavier a load than `other`, give or take a cent each.
 pub spec fn is_no_heavier(payer: Stake, paid: Int, other: Stake, other_paid: Int) -> Bool {
@@ -20,8 +27,8 @@ pub spec fn is_no_heavier(payer: Stake, paid: Int, other: Stake, other_paid: Int
 }
 
 // Returns the cash that each sibling pays.
-pub fn split(total: Size, stakes: [Stake]) -> List<Cents> {
-  require total <= stakes.sum(stake => stake.money)
+pub fn split(total: Int, stakes: [Stake]) -> List<Cents> {
+  require 0 <= total <= stakes.sum(stake => stake.money)
   claim result.size == stakes.size
   claim result.sum() == total
   claim every i in 0..stakes.size { result[i] <= stakes[i].money }
@@ -72,25 +79,39 @@ pub fn split(total: Size, stakes: [Stake]) -> List<Cents> {
 
 // The cash that brings this sibling's load up to `level`, as far as their offer allows.
 fn Stake.cash_at(self, level: Level) -> Cents {
-  burden = Int(i128(level) * @capacity / full_level)
-  (burden - @credit).clamp(0, @money)
+  Int((part_of(@capacity, level) - @credit).clamp(0, @money))
+}
+
+// Rounds down. Whole loads are taken separately, since `level * capacity` may not fit in an i128.
+fn part_of(capacity: Cents, level: Level) -> i128 {
+  claim result * full_level <= level * capacity < (result + 1) * full_level
+
+  whole = Int(level >> level_bits)
+  steps = Cents(level - i128(whole) * full_level)
+  i128(whole) * capacity + i128(steps) * capacity / full_level
 }
 
 fn total_at(level: Level, stakes: [Stake]) -> Int { stakes.sum(stake => stake.cash_at(level)) }
 
 // Finds a level that raises no more than `total`, where the next one raises no less.
-fn level_for(total: Size, stakes: [Stake]) -> Level {
-  require total <= stakes.sum(stake => stake.money)
-  claim result < full_level
+fn level_for(total: Int, stakes: [Stake]) -> Level {
+  require 0 <= total <= stakes.sum(stake => stake.money)
+  claim result < max_level
   claim stakes.sum(s => s.cash_at(result)) <= total <= stakes.sum(s => s.cash_at(result + 1))
 
+  // Most loads are between 0 and 1, so the search only starts wider if it has to.
   var low: Level = 0, high: Level = full_level
+  while total_at(low, stakes) > total { low = 2 * low - full_level }
+  while total_at(high, stakes) < total { high *= 2 }
+
   while high - low > 1 {
     invariant low < high
     invariant stakes.sum(s => s.cash_at(low)) <= total <= stakes.sum(s => s.cash_at(high))
 
     middle = (low + high) / 2
-    if total_at(middle, stakes) <= total { low = middle } else { high = middle }
+    raised = total_at(middle, stakes)
+    if raised == total { return middle }
+    if raised < total { low = middle } else { high = middle }
   }
 
   low
@@ -108,6 +129,6 @@ proof fn same_level(level: Level, payer: Stake, paid: Int, other: Stake, other_p
 }
 
 proof fn rises_in_all(level: Level, stakes: [Stake]) {
-  require level < full_level
+  require level < max_level
   claim stakes.sum(s => s.cash_at(level)) <= stakes.sum(s => s.cash_at(level + 1))
 }

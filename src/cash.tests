@@ -27,3 +27,46 @@ test "nothing, and everything" {
   expect split(0, [stake(0), stake(5)]) == [0, 0]
   expect split(full_level + 1, [stake(full_level), stake(0), stake(1)]) == [full_level, 0, 1]
 }
+
+fn uneven(money: Cents, credit: Credit, capacity: Cents) -> Stake {
+  Stake { money, credit, capacity }
+}
+
+test "loads are evened out below zero, and above 100%" {
+  expect split(100, [uneven(500, -900, 500), uneven(500, -860, 500), stake(500)]) == [70, 30, 0]
+  expect split(600, [uneven(500, 900, 500), uneven(500, 860, 500), stake(500)]) == [30, 70, 500]
+  expect split(1, [uneven(9, -50, 9), uneven(9, -50, 9)]) == [1, 0]
+}
+
+test "the furthest loads are split beside the largest capacity" {
+  stakes = [
+    uneven(1, full_level, 1),
+    stake(full_level),
+    uneven(1, -full_level, 1),
+    uneven(0, -5, 0),
+  ]
+  expect split(0, stakes) == [0, 0, 0, 0]
+  expect split(1, stakes) == [0, 0, 1, 0]
+  expect split(full_level + 1, stakes) == [0, full_level, 1, 0]
+  expect split(full_level + 2, stakes) == [1, full_level, 1, 0]
+}
+
+test "each cent goes to whoever it leaves with the lightest load" (
+  people: List<(u8, i16, u8)>,
+  n: u16,
+) {
+  stakes =
+    people.first_items(5).map(((money, credit, time)) => uneven(money, credit, Int(money) + time))
+  total = Int(n) % (stakes.sum(one => one.money) + 1)
+  var paid = List.filled(stakes.size, Cents(0))
+  for _ in 0..total {
+    next = List
+        .filled_by(stakes.size, at => at)
+        .filter(at => paid[at] < stakes[at].money)
+        .min_by(at => F64(paid[at] + 1 + stakes[at].credit) / F64(stakes[at].capacity))
+      else panic("someone has money left")
+    paid[next] += 1
+  }
+
+  expect split(total, stakes) == paid
+}
