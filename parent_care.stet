@@ -23,6 +23,7 @@ pub type Mistake = household.Mistake
 pub type Name = household.Name
 pub type Money = household.Money
 pub type Amount = household.Amount
+pub type Carried = household.Carried
 pub type Hours = household.Hours
 pub type MonthHours = household.MonthHours
 pub type TaskHours = household.TaskHours
@@ -41,10 +42,10 @@ pub const default_effort = plan.default_effort
 // Reads a household from JSON, and refuses an unknown field.
 pub fn read(source: [u8]) -> Household fails json.Error { household.read(source) }
 
-// Fails if a name doesn't stand for exactly one person.
+// Fails if a name doesn't stand for exactly one person, or what's carried doesn't add up to zero.
 pub fn make_plan(family: Household, effort: Size = default_effort) -> Plan fails Mistake {
   // So all that's proved of `plan.make` holds for this too.
-  claim succeeds == family.has_sound_names()
+  claim succeeds == family.is_sound()
   claim if succeeds { result == plan.make(family, effort) }
 
   plan.make(family, effort)

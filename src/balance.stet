@@ -54,7 +54,8 @@ pub fn strain(family: Household, used: [Size]) -> F64 {
   // The parent counts too, or their spare money would buy help at any price.
   var total = weighted(from_parent, family.parent.money.units)
   for at, cents in cash.split(spent - from_parent, stakes) {
-    total += weighted(cents + stakes[at].credit, stakes[at].capacity)
+    burden = cents + stakes[at].credit - family.siblings[at].carried.units
+    total += weighted(burden, stakes[at].capacity)
 
     // Where cash evens out the burdens either way, this small term spreads the hours as well.
     total += weighted(used[at], family.siblings[at].hours.units) / 100.0

@@ -9,6 +9,9 @@ pub type Hours = Decimal(2)
 // The limit keeps a month of valued time, and its sums, well inside 64 bits.
 pub type Amount = Money where 0 <= it <= 1_000_000_000
 
+// How far ahead a sibling is from earlier months, or behind if it's negative.
+pub type Carried = Money where -1_000_000_000 <= it <= 1_000_000_000
+
 // The longest month has 744 hours.
 pub type MonthHours = Hours where 0 <= it <= 744
 pub type TaskHours = Hours where 0 < it <= 744
@@ -26,6 +29,7 @@ pub data Sibling {
   money: Amount,
   hours: MonthHours,
   travel_hours: MonthHours = 0,  // There and back, for each visit.
+  carried: Carried = 0,          // From last month's statement. It counts toward their load.
 }
 
 pub data Bill {
@@ -64,6 +68,7 @@ pub type Mistake =
   | repeated_name(Text)
   | unknown_payer(need: Text, name: Text)
   | unknown_sibling(need: Text, name: Text)
+  | unbalanced_carry(total: Money)
 
 pub Mistake is Shown {
   fn text(self) -> Text {
@@ -71,6 +76,7 @@ pub Mistake is Shown {
       :repeated_name(name) => "two people are named {name}"
       :unknown_payer(need, name) => "{need} is paid by {name}, who isn't the parent or a sibling"
       :unknown_sibling(need, name) => "{need} is limited to {name}, who isn't a sibling"
+      :unbalanced_carry(total) => "the siblings' carried amounts add up to {money(total)}, not zero"
     }
   }
 }
@@ -79,8 +85,16 @@ pub Mistake is Shown {
 // otherwise put someone over their hours.
 pub fn read(source: [u8]) -> Household { json.decode_strict<Household>(source) }
 
-// Fails unless each name stands for exactly one person.
-pub fn Household.check_names(self) fails Mistake {
+// Fails unless each name stands for exactly one person, and what's carried adds up to zero.
+pub fn Household.check(self) fails Mistake {
+  claim succeeds == @is_sound()
+
+  @check_names()
+  carried: Money = @siblings.sum(sibling => sibling.carried)
+  if carried != 0 { fail Mistake.unbalanced_carry(carried) }
+}
+
+fn Household.check_names(self) fails Mistake {
   claim succeeds == @has_sound_names()
 
   @check_people()
@@ -119,7 +133,11 @@ fn Household.check_names_in(self, need: Need) {
 
 fn Household.has_sibling(self, name: Str) -> Bool { @siblings.any(sibling => sibling.name == name) }
 
-pub spec fn Household.has_sound_names(self) -> Bool {
+pub spec fn Household.is_sound(self) -> Bool {
+  @has_sound_names() and @siblings.sum(sibling => sibling.carried.units) == 0
+}
+
+spec fn Household.has_sound_names(self) -> Bool {
   @has_distinct_names(@siblings.size)
     and every need in @essential + @optional { @knows_names_in(need) }
 }
@@ -191,6 +209,9 @@ pub fn Need.hours_for(self, sibling: Sibling) -> Hours? {
   if task.only is some(names) and not names.has(sibling.name) { return none }
   if task.remote { task.hours } else { task.hours + sibling.travel_hours }
 }
+
+// An amount as the family reads it.
+pub fn money(amount: Money) -> Text { amount.text().with_commas() }
 
 // What these hours are worth, to the nearest cent.
 pub fn value_of(hours: MonthHours, hour_value: Amount) -> Money {

@@ -1,4 +1,4 @@
-import ./samples { bill, family, sibling, task }
+import ./samples { bill, carrying, family, sibling, task }
 
 const sample = """
   \{"month": "2027-02", "hour_value": 20, "parent": \{"name": "Mom", "money": 0},
@@ -25,6 +25,9 @@ test "a value that's out of range, or a misspelled field, is refused with its pl
     (`"times": 4`, `"times": -1`, "optional[0].times"),
     ("Rent", " ", "essential[0].name"),
     ("travel_hours", "travel", "siblings[0].travel"),
+    ("0.25", `0.25, "carried": 1000000000.01`, "siblings[0].carried"),
+    ("0.25", `0.25, "carried": -1000000000.01`, "siblings[0].carried"),
+    ("0.25", `0.25, "carried": 0.001`, "siblings[0].carried"),
   )
 
   _ = read(sample.replace(good, bad)) catch e {
@@ -44,6 +47,13 @@ test "each name has to stand for one person" {
     .check_names() fails Mistake.unknown_payer("Gas", "Bo")
   expect family([ann], [:task(Task { name: "Taxes", hours: 1, only: ["Mom"] })])
     .check_names() fails Mistake.unknown_sibling("Taxes", "Mom")
+}
+
+test "what's carried has to add up to zero" {
+  home = family([sibling("Ann", 0, 0), sibling("Ben", 0, 0), sibling("Cy", 0, 0)], [])
+  carrying(home, [1_000_000_000, -0.01, -999_999_999.99]).check()
+  expect carrying(home, [50, -49.99]).check() fails Mistake.unbalanced_carry(0.01)
+  expect carrying(home, [0, 0, -3]).check() fails Mistake.unbalanced_carry(-3)
 }
 
 test "a task takes travel time unless it's remote, and a bill can't be worked off" {

@@ -93,6 +93,8 @@ test "bad input is refused with the reason" with scenarios {
     expect run_with(`"Cara"`, `"ANN"`) == refusal("two people are named ANN")
     expect run_with(`["Ann"]`, `["Mom"]`)
       == refusal("Bathing is limited to Mom, who isn't a sibling")
+    expect run_with(`"hours": 30`, `"hours": 30, "carried": -1200`)
+      == refusal("the siblings' carried amounts add up to -1,200.00, not zero")
     expect run_command("--effort 0 in").exit_code == 2
   })
 }
@@ -105,7 +107,21 @@ test "damaged input is planned or refused, and never panics" (position: u16, byt
   expect report.text(family, made).starts_with("Care plan for ")
 }
 
-test "any household with sound names is planned" (family: household.Household, effort: u16) {
+// Drawn amounts would hardly ever add up to zero, so each is paired with its opposite.
+fn with_carry_balanced(take family: household.Household) -> household.Household {
+  for at in 0..family.siblings.size by 2 {
+    if at + 1 < family.siblings.size {
+      family.siblings[at + 1].carried = -family.siblings[at].carried
+    } else {
+      family.siblings[at].carried = 0
+    }
+  }
+
+  family
+}
+
+test "any household with sound names is planned" (drawn: household.Household, effort: u16) {
+  family = with_carry_balanced(drawn)
   made = plan.make(family, effort) catch _ { return }
   expect report.text(family, made).starts_with("Care plan for ")
 }

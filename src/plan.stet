@@ -23,9 +23,10 @@ pub fn Plan.uncovered(self) -> List<Coverage> {
   @coverage.filter(row => row.uncovered > 0)
 }
 
-// Fails with a `household.Mistake` if a name doesn't stand for exactly one person.
+// Fails with a `household.Mistake` if a name doesn't stand for exactly one person, or what's
+// carried doesn't add up to zero.
 pub fn make(family: Household, effort: Size = default_effort) -> Plan {
-  claim succeeds == family.has_sound_names()
+  claim succeeds == family.is_sound()
 
   // Nobody is asked for more money or hours than they offered, and only turns earn time credit.
   claim if succeeds {
@@ -109,7 +110,7 @@ pub fn make(family: Household, effort: Size = default_effort) -> Plan {
       }
   }
 
-  family.check_names()
+  family.check()
   essential = cover.essentials(family.without_optional(), effort)
   var whole = copy essential
   whole.add_optional(family, effort)

@@ -1,7 +1,7 @@
 import random
 import ./balance
 import ./household { Amount, Bill, Hours, Mistake, Name, Need, Task }
-import ./samples { bill, family, sibling, task }
+import ./samples { bill, carrying, family, sibling, task }
 
 test "a family with no siblings or no needs has a plan" {
   expect make(family([], [])).coverage.is_empty()
@@ -41,6 +41,14 @@ test "the parent repays a sibling who paid for hired help" {
   lawn = Need.task(Task { name: "Lawn", hours: 1, times: 2, hire_price: 30, paid_by: "Ann" })
   made = make(family([sibling("Ann", 0, 0)], [lawn], parent_money: 100))
   expect made.payments == [Payment { from: "Mom", to: "Ann", amount: 60 }]
+}
+
+test "whoever is behind pays more, within their offer, and nobody is paid what they carried" {
+  home = family([sibling("Ann", 300, 0), sibling("Ben", 300, 0)], [bill("Rent", 400)])
+  expect make(carrying(home, [50, -50])).shares.map(share => share.cash) == [150, 250]
+  expect make(carrying(home, [500, -500])).shares.map(share => share.cash) == [100, 300]
+  expect make(carrying(Household { ..home, essential: [] }, [500, -500])).payments.is_empty()
+  expect make(carrying(home, [50, -49.99])) fails Mistake.unbalanced_carry(0.01)
 }
 
 fn turns_of(home: Household) -> List<List<Int>> {

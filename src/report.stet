@@ -2,7 +2,7 @@
 import printf
 import unicode { Align }
 import ./coverage { Coverage, total_cost }
-import ./household { Household, Hours, Money }
+import ./household { Household, Hours, Money, money }
 import ./plan { Plan }
 
 pub fn text(family: Household, made: Plan) -> Text {
@@ -25,7 +25,7 @@ pub fn text(family: Household, made: Plan) -> Text {
 
 type Row = List<Text>
 
-const share_columns: List<Align> = [:left, :right, :right, :right, :right, :right]
+const share_columns: List<Align> = [:left, :right, :right, :right, :right, :right, :right]
 
 fn section(title: Str, rows: [Row], columns: [Align]) -> Text {
   body = if rows.is_empty() { "none" } else { unicode.format_table(rows, columns) }
@@ -62,21 +62,29 @@ fn covered_by(family: Household, row: Coverage) -> Text {
 }
 
 fn shares(family: Household, made: Plan) -> List<Row> {
+  is_carrying = made.shares.any(share => share.carried != 0)
+  var heading: Row = ["Who", "Cash", "Hours", "Time credit", "Burden"]
+  if is_carrying { heading.push("Carried") }
+  heading.push("Load")
+
   var rows: List<Row> = [
-    ["Who", "Cash", "Hours", "Time credit", "Burden", "Load"],
+    heading,
     [family.parent.name, "{money(made.parent_cash)} of {money(family.parent.money)}"],
   ]
 
   for at, share in made.shares {
     offer = family.siblings[at]
-    rows.push([
+    var cells: Row = [
       share.name,
       "{money(share.cash)} of {money(offer.money)}",
       "{hours(share.hours)} of {hours(offer.hours)}",
       money(share.time_credit),
       money(share.burden()),
-      percent(share.burden(), share.capacity),
-    ])
+    ]
+
+    if is_carrying { cells.push(money(share.carried)) }
+    cells.push(percent(share.burden() + share.carried, share.capacity))
+    rows.push(cells)
   }
 
   rows
@@ -118,11 +126,10 @@ fn why(row: Coverage) -> Text {
   }
 }
 
-fn money(amount: Money) -> Text { amount.text().with_commas() }
-
 fn hours(amount: Hours) -> Text { amount.text().without_trailing_zeros() }
 
 // Someone who offered nothing has no load to show.
 fn percent(part: Money, whole: Money) -> Text {
-  if whole == 0 { "-" } else { "{(part.units * 100 + whole.units / 2) / whole.units}%" }
+  if whole == 0 { return "-" }
+  "{part.units.sign() * ((part.units.abs() * 100 + whole.units / 2) / whole.units)}%"
 }

@@ -1,5 +1,5 @@
 import ./plan
-import ./samples { bill, family, sibling, task }
+import ./samples { bill, carrying, family, sibling, task }
 
 test "a bill or a task that the search gave up on isn't said to be short of money or hours" {
   // The pills could be paid for if each sibling took one trip to the doctor and two to the shop.
@@ -18,4 +18,22 @@ test "a bill or a task that the search gave up on isn't said to be short of mone
     Money offered and not spent: 10.00
 
     """)
+}
+
+test "what's carried has a column, and counts in each load" {
+  people = [sibling("Ann", 300, 0), sibling("Ben", 300, 0), sibling("Cy", 0, 0)]
+  home = carrying(family(people, [bill("Rent", 400)]), [1500, -1500])
+  expect text(home, plan.make(home)).contains("""
+      Who              Cash   Hours  Time credit  Burden    Carried   Load
+      Mom      0.00 of 0.00
+      Ann  100.00 of 300.00  0 of 0         0.00  100.00   1,500.00   533%
+      Ben  300.00 of 300.00  0 of 0         0.00  300.00  -1,500.00  -400%
+      Cy       0.00 of 0.00  0 of 0         0.00    0.00       0.00      -
+
+    """)
+}
+
+test "a load is rounded the same way on either side of zero" {
+  loads: List<Money> = [-1.50, -1.49, -0.50, -0.49, 0, 0.49, 0.50, 1.49, 1.50]
+  expect loads.map(part => percent(part, 100)).join(" ") == "-2% -1% -1% 0% 0% 0% 1% 1% 2%"
 }

@@ -1,7 +1,7 @@
 // Short ways to write a household in a test.
 import time
 import ./household { Amount, Bill, Household, MonthHours, Name, Need, Parent, Sibling, Task }
-import ./household { TaskHours, Times }
+import ./household { Carried, TaskHours, Times }
 
 pub fn sibling(name: Name, money: Amount, hours: MonthHours, travel: MonthHours = 0) -> Sibling {
   Sibling { name, money, hours, travel_hours: travel }
@@ -13,6 +13,12 @@ pub fn bill(name: Name, amount: Amount, paid_by: Name? = none) -> Need {
 
 pub fn task(name: Name, hours: TaskHours, times: Times = 1, hire: Amount? = none) -> Need {
   :task(Task { name, hours, times, hire_price: hire })
+}
+
+// Gives each sibling, in order, one of these amounts to carry in.
+pub fn carrying(take home: Household, amounts: [Carried]) -> Household {
+  for at, amount in amounts { home.siblings[at].carried = amount }
+  home
 }
 
 // An hour is worth 20.00, and the parent is named Mom.

@@ -1,13 +1,14 @@
 // Works out what each person gives, from the month's spending and each sibling's hours.
 import ./cash { Stake }
-import ./household { Household, Hours, Money, MonthHours, Sibling, value_of }
+import ./household { Carried, Household, Hours, Money, MonthHours, Sibling, value_of }
 
 pub data Share {
   name: Text,
   cash: Money,
   hours: MonthHours,  // These include travel.
   time_credit: Money,
-  capacity: Money,  // The worth of all the money and time that they offered.
+  capacity: Money,       // The worth of all the money and time that they offered.
+  carried: Carried = 0,  // What they carried in, which is part of their load but not their burden.
 }
 
 // The siblings are in the household's order.
@@ -22,12 +23,13 @@ pub spec fn Share.suits(self, sibling: Sibling, family: Household) -> Bool {
     and @hours <= sibling.hours
     and @time_credit == value_of(@hours, family.hour_value)
     and @capacity == sibling.money + value_of(sibling.hours, family.hour_value)
+    and @carried == sibling.carried
 }
 
-// Whether the burden is no larger a part of the capacity than `other`'s, give or take a cent each.
+// Whether the load is no heavier than `other`'s, give or take a cent each.
 pub spec fn Share.is_no_heavier_than(self, other: Share) -> Bool {
-  (@cash.units + @time_credit.units - 1) * other.capacity.units
-    <= (other.cash.units + other.time_credit.units + 1) * @capacity.units
+  (@cash.units + @time_credit.units + @carried.units - 1) * other.capacity.units
+    <= (other.cash.units + other.time_credit.units + other.carried.units + 1) * @capacity.units
 }
 
 // Whether nobody pays cash while a sibling who has money left carries a lighter load.
@@ -60,8 +62,9 @@ pub fn divide(family: Household, spent: Money, hours: [Hours]) -> Shares {
     name: family.siblings[i].name,
     cash: Money.units(cents[i]),
     hours: hours[i],
-    time_credit: Money.units(stakes[i].credit),
+    time_credit: value_of(hours[i], family.hour_value),
     capacity: Money.units(stakes[i].capacity),
+    carried: family.siblings[i].carried,
   })
 
   Shares { parent, siblings }
@@ -70,7 +73,7 @@ pub fn divide(family: Household, spent: Money, hours: [Hours]) -> Shares {
 pub fn stakes_for(family: Household, hours: [Hours]) -> List<Stake> {
   List.filled_by(hours.size, i => Stake {
     money: family.siblings[i].money.units,
-    credit: value_of(hours[i], family.hour_value).units,
+    credit: (value_of(hours[i], family.hour_value) + family.siblings[i].carried).units,
     capacity: family.siblings[i].capacity(family.hour_value).units,
   })
 }
