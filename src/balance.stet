@@ -1,6 +1,6 @@
 // Shifts tasks among the siblings and hired help, to make the loads lighter and more even. It never
 // changes what's covered.
-import ./cash
+import ./cash { Stake }
 import ./household { Household, Hours }
 import ./rota { Rota }
 import ./shares
@@ -16,6 +16,10 @@ const strain_effort = 50
 
 // Trimming searches once for each source in every plan, so each search gets less of the effort.
 const trim_divisor = 10
+
+// What's done for negative loads makes the others seem heavier too, but by less than 1 in this
+// many.
+const lift_divisor = 100.0
 
 // Some occasions of one job, going from one source to another.
 data Shift { job: Size, from: Size, to: Size, count: Size }
@@ -51,11 +55,13 @@ pub fn strain(family: Household, used: [Size]) -> F64 {
   spent = used[family.siblings.size]
   from_parent = min(spent, family.parent.money.units)
 
+  lift = lift_for(family, stakes)
+
   // The parent counts too, or their spare money would buy help at any price.
-  var total = weighted(from_parent, family.parent.money.units)
+  var total = strain_on(from_parent, family.parent.money.units, 0, lift)
   for at, cents in cash.split(spent - from_parent, stakes) {
-    burden = cents + stakes[at].credit - family.siblings[at].carried.units
-    total += weighted(burden, stakes[at].capacity)
+    carried = family.siblings[at].carried.units
+    total += strain_on(cents + stakes[at].credit - carried, stakes[at].capacity, carried, lift)
 
     // Where cash evens out the burdens either way, this small term spreads the hours as well.
     total += weighted(used[at], family.siblings[at].hours.units) / 100.0
@@ -64,8 +70,34 @@ pub fn strain(family: Household, used: [Size]) -> F64 {
   total
 }
 
-fn weighted(given: Int, offered: Int) -> F64 {
-  if given == 0 { 0.0 } else { F64(given) * F64(given) / F64(offered) }
+// How far below zero the lowest load starts. It's 0 when nobody is behind.
+fn lift_for(family: Household, stakes: [Stake]) -> F64 {
+  var lift = 0.0
+  for at, sibling in family.siblings {
+    if sibling.carried < 0 and stakes[at].capacity > 0 {
+      lift = max(lift, F64(-sibling.carried.units) / F64(stakes[at].capacity))
+    }
+  }
+
+  lift
+}
+
+// Weighting by a negative load would reward needless travel and dear help, so every load is lifted
+// alike until none is negative. By itself, a large lift would put saving ahead of evenness for the
+// whole family, so the burden that's above a load of zero is counted again, far more heavily.
+fn strain_on(burden: Int, capacity: Int, carried: Int, lift: F64) -> F64 {
+  if burden == 0 { return 0.0 }
+
+  start = F64(carried) / F64(capacity)
+  above_zero = max(burden + min(carried, 0), 0)
+  weighted(burden, capacity, start + lift)
+    + lift * lift_divisor * weighted(above_zero, capacity, max(start, 0.0))
+}
+
+// How much giving this adds to the square of a load that begins at `start`, times the offer.
+fn weighted(given: Int, offered: Int, start: F64 = 0.0) -> F64 {
+  if given == 0 { return 0.0 }
+  F64(given) * F64(given) / F64(offered) + 2.0 * start * F64(given)
 }
 
 // Tries each way to continue `chain` from a source, until it has `length` shifts.

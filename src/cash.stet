@@ -79,6 +79,11 @@ pub fn split(total: Int, stakes: [Stake]) -> List<Cents> {
 
 // The cash that brings this sibling's load up to `level`, as far as their offer allows.
 fn Stake.cash_at(self, level: Level) -> Cents {
+  if 0 <= level <= full_level {  // This usual case needs less arithmetic.
+    burden = Int(i128(Int(level)) * @capacity / full_level)
+    return (burden - @credit).clamp(0, @money)
+  }
+
   Int((part_of(@capacity, level) - @credit).clamp(0, @money))
 }
 

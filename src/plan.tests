@@ -1,6 +1,6 @@
 import random
 import ./balance
-import ./household { Amount, Bill, Hours, Mistake, Name, Need, Task }
+import ./household { Amount, Bill, Carried, Hours, Mistake, Name, Need, Sibling, Task, Times }
 import ./samples { bill, carrying, family, sibling, task }
 
 test "a family with no siblings or no needs has a plan" {
@@ -137,6 +137,54 @@ test "hours and money are saved even where no chain of shifts or trade leads the
   }
 
   expect all_given(make(home)) == Left { hours: [9, 6, 6.5], money: 420 }
+}
+
+fn at_25_an_hour(siblings: List<Sibling>, needs: List<Need>, carried: [Carried]) -> Household {
+  carrying(Household { ..family(siblings, needs), hour_value: 25 }, carried)
+}
+
+test "whoever is behind does more of the tasks" {
+  people = [sibling("Ann", 0, 10), sibling("Ben", 0, 10)]
+  visits = [task("Visit", 1, 4)]
+  expect turns_of(at_25_an_hour(people, visits, [25, -25])) == [[1, 3]]
+  expect turns_of(at_25_an_hour(people, visits, [1000, -1000])) == [[0, 4]]
+  expect turns_of(at_25_an_hour(people, visits, [-1_000_000_000, 1_000_000_000])) == [[4, 0]]
+}
+
+test "two siblings who stay behind are evened out with each other" {
+  people = [sibling("Ann", 0, 10), sibling("Ben", 0, 10), sibling("Cy", 0, 10)]
+  carried: List<Carried> = each([1000, -475, -525], [1_000_000_000, -499_999_975, -500_000_025])
+  expect turns_of(at_25_an_hour(people, [task("Visit", 1, 4)], carried)) == [[0, 1, 3]]
+}
+
+test "being behind doesn't send a sibling on a trip that could be saved" {
+  ann = sibling("Ann", 0, 10)
+  ben = sibling("Ben", 0, 4, travel: 3)
+  times: Times = each(1, 3)
+  needs = [task("Errand", 1), :task(Task { name: "Paperwork", hours: 1, times, remote: true })]
+  expect turns_of(at_25_an_hour([ann, ben], needs, [1000, -1000])) == [[1, 0], [0, times]]
+  expect turns_of(at_25_an_hour([ben, ann], needs, [-1000, 1000])) == [[0, 1], [times, 0]]
+}
+
+test "being behind doesn't make a sibling hire dear help in place of their own time" {
+  people = [sibling("Ann", 0, 10), sibling("Ben", 1000, 10)]
+  expect turns_of(at_25_an_hour(people, [task("Lawn", 1, hire: 900)], [1000, -1000])) == [[0, 1]]
+}
+
+test "a sibling who is far behind and can spare little doesn't upset the others' balance" {
+  cy = sibling("Cy", each(0, 0.01, 10), 0)
+  people = [sibling("Ann", 0, 20), sibling("Ben", 0, 20, travel: 0.5), cy]
+  expect turns_of(at_25_an_hour(people, [task("Visit", 2, 8)], [150, 150, -300])) == [[5, 3, 0]]
+}
+
+test "siblings who carry a little still share the visits, even where cash could make up for them" {
+  home = family(
+    [sibling("Ann", 900, 12), sibling("Ben", 900, 12)],
+    [bill("Rent", 1200), task("Visit", 1.25, 8)],
+  )
+
+  hour_value: Amount = each(20, 17.50, 17.33)
+  expect turns_of(carrying(Household { ..home, hour_value }, [100, -100]))[1] == [4, 4]
 }
 
 // With no effort, the search gives up on whatever doesn't fit at once. Ann is given both trips to
@@ -472,10 +520,12 @@ fn strain_leaving(left: Left, home: Household) -> F64 {
   balance.strain(home, used)
 }
 
-test "with long and short tasks, 99 plans in 100 come within 5% of the least strain" {
+// Of 1,000 families whose needs are all covered, how many have 5% more strain than they need to.
+fn count_misses(is_carrying: Bool) -> Int {
   var rng = random.new(7), tried = 0, missed = 0
   while tried < 1000 {
-    home = mixed_family(edit rng)
+    var home = mixed_family(edit rng)
+    if is_carrying { home = with_random_carry(edit rng, home) }
     made = make(home)
     if not made.uncovered().is_empty() { continue }
 
@@ -488,5 +538,57 @@ test "with long and short tasks, 99 plans in 100 come within 5% of the least str
     if strain_of(made, home) > best * 1.05 { missed += 1 }
   }
 
-  expect missed <= 10
+  missed
+}
+
+test "with long and short tasks, 99 plans in 100 come within 5% of the least strain" {
+  expect count_misses(is_carrying: false) <= 10
+}
+
+test "so they do with amounts carried" { expect count_misses(is_carrying: true) <= 10 }
+
+// The amounts run from cents to far more than anyone offers.
+fn with_random_carry(edit rng: random.Rng, take home: Household) -> Household {
+  most = Int(10).pow(rng.between(2, 9))
+  for at in 1..home.siblings.size {
+    amount = Money.units(rng.between(-most, most))
+    home.siblings[at].carried += amount
+    home.siblings[at - 1].carried -= amount
+  }
+
+  home
+}
+
+test "whatever is carried, the same needs are covered, and nothing could be saved for free" {
+  var rng = random.new(8), steered = 0
+  for _ in 0..2000 {
+    even = if rng.chance(0.5) { mixed_family(edit rng) } else { small_family(edit rng) }
+    home = with_random_carry(edit rng, even)
+    made = make(home)
+    usual = make(even)
+    expect made.uncovered().map(row => (row.need, row.uncovered, row.reason))
+      == usual.uncovered().map(row => (row.need, row.uncovered, row.reason))
+
+    nothing = Left { hours: home.siblings.map(_ => Hours.units(0)), money: 0 }
+    expect ways_to_cover(made, home, all_given(made)).keys() == [nothing]
+    if made.coverage != usual.coverage { steered += 1 }
+  }
+
+  expect steered > 500
+}
+
+test "whatever is carried, another hour or another 10.00 never lowers the strain" {
+  var rng = random.new(9)
+  for _ in 0..3000 {
+    home = with_random_carry(edit rng, mixed_family(edit rng))
+    limits = home.siblings.map(person => person.hours.units) + [home.funds().units]
+    used = limits.map(limit => Size(rng.below(limit + 1)))
+    for source, limit in limits {
+      var more = copy used
+      more[source] += if source < home.siblings.size { 100 } else { 1000 }
+      if more[source] <= limit {
+        expect balance.strain(home, more) > balance.strain(home, used)
+      }
+    }
+  }
 }
