@@ -120,7 +120,7 @@ fn Household.check_people(self) {
 fn Household.check_names_in(self, need: Need) {
   claim succeeds == @knows_names_in(need)
 
-  if need.paid_by() is some(name) and name != @parent.name and not @has_sibling(name) {
+  if need.paid_by() is some(name) and not @has_person(name) {
     fail Mistake.unknown_payer(need.name(), name)
   }
 
@@ -131,7 +131,9 @@ fn Household.check_names_in(self, need: Need) {
   }
 }
 
-fn Household.has_sibling(self, name: Str) -> Bool { @siblings.any(sibling => sibling.name == name) }
+pub fn Household.has_person(self, name: Str) -> Bool { name == @parent.name or @has_sibling(name) }
+
+pub fn Household.has_sibling(self, name: Str) -> Bool { @siblings.any(sibling => sibling.name == name) }
 
 pub spec fn Household.is_sound(self) -> Bool {
   @has_sound_names() and @siblings.sum(sibling => sibling.carried.units) == 0

@@ -37,3 +37,26 @@ pub fn family(
     optional,
   }
 }
+
+// The household that most tests of closing a month use.
+pub fn march() -> Household {
+  Household {
+    ..family(
+      [sibling("Ann", 200, 20, travel: 0.5), sibling("Ben", 1000, 10, travel: 2)],
+      [bill("Rent", 900), bill("Pills", 100), task("Shopping", 1.5, 4, hire: 60)],
+      [bill("Cable", 50)],
+      parent_money: 500,
+    ),
+    month: time.YearMonth { year: 2027, month: 3 },
+  }
+}
+
+pub const march_record = """
+  \{"month": "2027-03",
+   "paid": [\{"need": "Rent", "by": "Mom", "amount": 900},
+            \{"need": "Pills", "by": "Ann", "amount": 70},
+            \{"need": "Pills", "by": "Ann", "amount": 60},
+            \{"need": "Shopping", "by": "Ben", "amount": 70}],
+   "done": [\{"need": "Shopping", "by": "Ann", "times": 3}],
+   "sent": [\{"from": "Ben", "to": "Mom", "amount": 300}]}
+  """
