@@ -133,7 +133,9 @@ fn Household.check_names_in(self, need: Need) {
 
 pub fn Household.has_person(self, name: Str) -> Bool { name == @parent.name or @has_sibling(name) }
 
-pub fn Household.has_sibling(self, name: Str) -> Bool { @siblings.any(sibling => sibling.name == name) }
+pub fn Household.has_sibling(self, name: Str) -> Bool {
+  @siblings.any(sibling => sibling.name == name)
+}
 
 pub spec fn Household.is_sound(self) -> Bool {
   @has_sound_names() and @siblings.sum(sibling => sibling.carried.units) == 0
@@ -209,7 +211,11 @@ pub fn Need.paid_by(self) -> Name? {
 pub fn Need.hours_for(self, sibling: Sibling) -> Hours? {
   :task(task) = self else return none
   if task.only is some(names) and not names.has(sibling.name) { return none }
-  if task.remote { task.hours } else { task.hours + sibling.travel_hours }
+  task.hours_with_travel(sibling)
+}
+
+pub fn Task.hours_with_travel(self, sibling: Sibling) -> Hours {
+  if @remote { @hours } else { @hours + sibling.travel_hours }
 }
 
 // An amount as the family reads it.

@@ -34,6 +34,7 @@ pub fn make(family: Household, effort: Size = default_effort) -> Plan {
       and result.shares.size == family.siblings.size
       and every at in 0..family.siblings.size {
         result.shares[at].suits(family.siblings[at], family)
+          and result.shares[at].hours <= family.siblings[at].hours
           and result.shares[at].hours.units
             == result.coverage.sum(row => row.hundredths_taken(family.siblings[at], at))
       }
@@ -130,6 +131,12 @@ pub fn make(family: Household, effort: Size = default_effort) -> Plan {
   if not priority.is_full(rows, family) { panic("a need that fits was left uncovered") }
 
   hours = List.filled_by(family.siblings.size, at => total_hours(rows, family.siblings[at], at))
+  for at, sibling in family.siblings {
+    if hours[at] > sibling.hours {
+      panic("{sibling.name} was given more hours than they offered")
+    }
+  }
+
   divided = shares.divide(family, total_cost(rows), hours)
   payments = settle_up(family, rows, divided)
   Plan { coverage: rows, parent_cash: divided.parent, shares: divided.siblings, payments }

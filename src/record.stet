@@ -1,8 +1,7 @@
 // What really happened in a month, as the family records it.
 import json { Json }
 import time
-import ./household { Amount, Hours, Household, Money, MonthHours, Name, Need, Sibling, Times }
-import ./household { money }
+import ./household { Amount, Hours, Household, Money, MonthHours, Name, Need, Times, money }
 
 // Money that someone in the family paid for a bill, or for hired help.
 pub data Paid {
@@ -42,6 +41,9 @@ pub type Mistake =
   | bill_with_times(entry: Text, need: Text)
   | bill_done(entry: Text, need: Text)
   | sent_to_self(entry: Text, name: Text)
+  | too_many_times(need: Text, recorded: Int, times: Int)
+  | too_many_hours(name: Text, hours: Hours)
+  | overspent(excess: Money)
 
 pub Mistake is Shown {
   fn text(self) -> Text {
@@ -56,6 +58,9 @@ pub Mistake is Shown {
       :bill_with_times(entry, need) => "{entry} can't have times, since {need} is a bill"
       :bill_done(entry, need) => "{entry} is for {need}, which is a bill, so list it under paid"
       :sent_to_self(entry, name) => "{entry} is both from and to {name}"
+      :too_many_times(need, recorded, times) => "{need} is done or hired {recorded.with_noun("time", "times")}, but the household lists {times}"
+      :too_many_hours(name, hours) => "{name} has {hours} hours recorded, but the most is 744"
+      :overspent(excess) => "what was paid is {money(excess)} more than the whole family offered"
     }
   }
 }
@@ -96,4 +101,40 @@ fn need_named(name: Text, needs: Map<Text, List<Need>>, entry: Text) -> Need {
   named = needs.get(name) else fail Mistake.unknown_need(entry, name)
   if named.size > 1 { fail Mistake.shared_name(entry, name) }
   named[0]
+}
+
+// Each sibling's hours, in the household's order. The entries have to have passed their check.
+pub fn Record.hours_given(self, family: Household) -> List<Hours> fails Mistake {
+  done = @done.group_by(entry => entry.need)
+  var totals = List<Hours>()
+  for sibling in family.siblings {
+    var total: Hours = 0
+    for need in family.needs() {
+      :task(task) = need else continue
+      for entry in done.get(task.name) else [] {
+        if entry.by != sibling.name { continue }
+        total += entry.hours else (task.hours_with_travel(sibling) * entry.times)
+      }
+    }
+
+    if MonthHours.of(total) is none { fail Mistake.too_many_hours(sibling.name, total) }
+    totals.push(total)
+  }
+
+  totals
+}
+
+// What this person has paid and sent so far, less what they were sent.
+pub fn Record.advanced_by(self, name: Text) -> Money {
+  var total: Money = 0
+  for entry in @paid {
+    if entry.by == name { total += entry.amount }
+  }
+
+  for entry in @sent {
+    if entry.from == name { total += entry.amount }
+    if entry.to == name { total -= entry.amount }
+  }
+
+  total
 }

@@ -16,11 +16,10 @@ pub data Shares { parent: Money, siblings: List<Share> }
 
 pub fn Share.burden(self) -> Money { @cash + @time_credit }
 
-// Whether this share is within the sibling's offer, and values their time as agreed.
+// Whether this share's cash is within the sibling's offer, and it values their time as agreed.
 pub spec fn Share.suits(self, sibling: Sibling, family: Household) -> Bool {
   @name == sibling.name
     and 0 <= @cash <= sibling.money
-    and @hours <= sibling.hours
     and @time_credit == value_of(@hours, family.hour_value)
     and @capacity == sibling.money + value_of(sibling.hours, family.hour_value)
     and @carried == sibling.carried
@@ -43,9 +42,10 @@ pub spec fn is_even(shares: [Share], siblings: [Sibling]) -> Bool {
   }
 }
 
+// The hours may be more than were offered, as they can be in a month's record.
 pub fn divide(family: Household, spent: Money, hours: [Hours]) -> Shares {
   require spent >= 0, hours.size == family.siblings.size
-  require every i in 0..hours.size { 0 <= hours[i] <= family.siblings[i].hours }
+  require every i in 0..hours.size { 0 <= hours[i] <= 744 }
   claim result.parent == min(spent, family.parent.money)
   claim result.parent + result.siblings.sum(share => share.cash) == spent
   claim result.siblings.size == hours.size

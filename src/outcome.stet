@@ -1,0 +1,55 @@
+// What became of each need, according to the month's record.
+import ./household { Household, Money, Need, Times }
+import ./record { Done, Mistake, Paid, Record }
+
+// All that one person paid toward one need.
+pub data Spending { by: Text, amount: Money }
+
+// Each of a need's occasions was done by a sibling, paid for, or not recorded.
+pub data Outcome {
+  need: Need,
+  turns: List<Times>,  // How many each sibling did, in the household's order.
+  paid: Times,         // How many were hired out. For a bill that has any entry, it's 1.
+  uncovered: Times,
+  spending: List<Spending>,  // One for each payer, in the order that the record first names them.
+}
+
+pub fn Outcome.cost(self) -> Money { @spending.sum(spent => spent.amount) }
+
+// Returns a row for each essential need, and then for each optional one. Fails if a task has more
+// occasions recorded than it has, since one of them might be credited twice.
+pub fn rows_of(actual: Record, family: Household) -> List<Outcome> fails Mistake {
+  paid = actual.paid.group_by(entry => entry.need)
+  done = actual.done.group_by(entry => entry.need)
+  var rows = List<Outcome>()
+  for need in family.needs() {
+    name = need.name()
+    rows.push(row_of(need, paid.get(name) else [], done.get(name) else [], family))
+  }
+
+  rows
+}
+
+// The entries are those for this need.
+fn row_of(need: Need, paid: [Paid], done: [Done], family: Household) -> Outcome {
+  bought = match need {
+    :bill(_) => if paid.is_empty() { 0 } else { 1 }
+    :task(_) => paid.sum(entry => entry.times else 1)
+  }
+
+  recorded = bought + done.sum(entry => entry.times)
+  if recorded > need.times() {
+    fail Mistake.too_many_times(need.name(), recorded, need.times())
+  }
+
+  turns = family.siblings.map(sibling => Times(done.sum(entry => if entry.by == sibling.name {
+    entry.times
+  } else {
+    0
+  })))
+
+  spending = paid
+    .group_by(entry => entry.by)
+    .map((payer, entries) => Spending { by: payer, amount: entries.sum(entry => entry.amount) })
+  Outcome { need, turns, paid: bought, uncovered: need.times() - recorded, spending }
+}
