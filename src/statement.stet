@@ -1,4 +1,5 @@
 // Closes a month from its record, and states the rules that every statement keeps.
+import ./carry
 import ./household { Household, Money }
 import ./outcome { Outcome }
 import ./record { Mistake, Record }
@@ -8,8 +9,9 @@ import ./shares { Share, Shares }
 pub data Statement {
   coverage: List<Outcome>,  // A row for each essential need, and then for each optional one.
   parent_cash: Money,
-  shares: List<Share>,      // One for each sibling, in the household's order.
-  payments: List<Payment>,  // These allow for what was already paid and sent.
+  shares: List<Share>,       // One for each sibling, in the household's order.
+  payments: List<Payment>,   // These allow for what was already paid and sent.
+  carried_out: List<Money>,  // Each sibling's `carried` for next month, in the household's order.
 }
 
 pub fn Statement.uncovered(self) -> List<Outcome> { @coverage.filter(row => row.uncovered > 0) }
@@ -25,7 +27,14 @@ pub fn close(family: Household, actual: Record) -> Statement {
 
   divided = shares.divide(family, spent, hours)
   payments = settle_up(family.parent.name, actual, divided)
-  Statement { coverage: rows, parent_cash: divided.parent, shares: divided.siblings, payments }
+  carried_out = carry.forward(divided.siblings)
+  Statement {
+    coverage: rows,
+    parent_cash: divided.parent,
+    shares: divided.siblings,
+    payments,
+    carried_out,
+  }
 }
 
 fn settle_up(parent: Text, actual: Record, divided: Shares) -> List<Payment> {

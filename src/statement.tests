@@ -26,6 +26,7 @@ test "a month is closed with what was really paid, done and sent" {
   expect closed.coverage[1].spending == [Spending { by: "Ann", amount: 130 }]
   expect closed.coverage[2].turns == [3, 0] and closed.coverage[2].paid == 1
   expect closed.missing() == ["Cable x1"]
+  expect closed.carried_out == [0, 0]
 }
 
 test "hours beyond the offer all earn credit" {
@@ -33,6 +34,7 @@ test "hours beyond the offer all earn credit" {
     close(march(), record.read(march_record.replace(`"times": 3`, `"times": 3, "hours": 24`)))
   expect closed.cash() == [500, 0, 600] and closed.hours() == [24, 0]
   expect closed.settling() == ["Ben pays Ann 130.00", "Ben pays Mom 100.00"]
+  expect closed.carried_out == [120, -120]
 }
 
 test "what's carried in steers the cash" {
@@ -42,6 +44,15 @@ test "what's carried in steers the cash" {
     carrying(march(), [50, -49.99]),
     record.read(march_record),
   ) fails household.Mistake.unbalanced_carry(0.01)
+}
+
+test "what cash can't even out is carried on" {
+  actual = record.read(march_record)
+  expect close(carrying(march(), [50, -50]), actual).carried_out == [0, 0]
+  expect close(carrying(march(), [200, -200]), actual).carried_out == [80, -80]
+  expect close(carrying(march(), [200, -200]), recorded()).carried_out == [200, -200]
+  expect close(march(), recorded([Paid { need: "Rent", by: "Mom", amount: 1700 }])).carried_out
+    == [-200, 200]
 }
 
 test "someone who sent too much is repaid, and what has no entry is uncovered" {
@@ -55,6 +66,7 @@ test "someone who sent too much is repaid, and what has no entry is uncovered" {
   expect closed.cash() == [500, 133.33, 266.67]
   expect closed.settling() == ["Ann pays Ben 133.33", "Mom pays Ben 50.00"]
   expect closed.missing() == ["Pills x1", "Shopping x4", "Cable x1"]
+  expect closed.carried_out == [0, 0]
 }
 
 test "all that was offered may be paid, and not a cent more" {
