@@ -1,30 +1,38 @@
-// The command: reads a household as JSON, and prints the month's plan.
+// The command: reads a household as JSON, and prints the month's plan or its closing statement.
 import cli
 import io
+import json
 import system
 import ./household
 import ./plan
+import ./record
 import ./report
+import ./statement
 
 // Divides a parent's bills and errands among siblings, by what each can spare.
 data Options {
-  file: cli.FileOrDash,  // the household as JSON, or - for standard input
-  effort: Effort = 1,    // search N times as long before giving up on a need
+  file: cli.FileOrDash,    // the household as JSON, or - for standard input
+  effort: Effort = 1,      // search N times as long before giving up on a need
+  close: cli.FileOrDash?,  // close the month, from this JSON record of what happened
 }
+  where not (file.path() is none and close is some(record_file) and record_file.path() is none),
+    "the household and the record can't both be read from standard input"
 
 // The limit keeps the effort inside 64 bits.
 type Effort = Int where 1 <= it <= 1_000_000_000
 
-Options is cli.Cli { file as "FILE", effort as "--effort N" }
+Options is cli.Cli {
+  file as "FILE", effort as "--effort N", close as "--close RECORD"
+}
 
 // Returns the exit code, which is 1 if an essential need is uncovered.
-fn run(options: Options) -> u8 {
+fn print_plan(options: Options) -> u8 {
   claim before plan.make(_, effort) { effort == options.effort * plan.default_effort }
   claim if succeeds {
     any plan.make(planned, _) returned given { result == exit_code_for(planned, given) }
   }
 
-  family = household.read(io.reader_or_stdin(options.file.path()).read_all())
+  family = household.read(contents(options.file))
   made = plan.make(family, plan.default_effort * options.effort)
   io.write_stdout(report.text(family, made))
   if made.coverage[..family.essential.size].any(row => row.uncovered > 0) { 1 } else { 0 }
@@ -34,6 +42,43 @@ fn run(options: Options) -> u8 {
 spec fn exit_code_for(family: household.Household, made: plan.Plan) -> Int {
   is_covered = every i in 0..family.essential.size { made.coverage.get(i)?.uncovered == 0 }
   if is_covered { 0 } else { 1 }
+}
+
+// Returns the exit code, which is 1 if an essential need wasn't recorded in full.
+fn print_statement(household_file: cli.FileOrDash, record_file: cli.FileOrDash) -> u8 {
+  claim if succeeds {
+    any statement.close(given, _) returned made { result == closing_code_for(given, made) }
+  }
+
+  family = household.read(contents(household_file))
+  source = contents(record_file)
+  actual = record.read(source) catch e { fail UnreadableRecord { cause: e } }
+  closed = statement.close(family, actual)
+  io.write_stdout(report.statement_text(family, closed))
+  if closed.coverage[..family.essential.size].any(row => row.uncovered > 0) { 1 } else { 0 }
+}
+
+spec fn closing_code_for(family: household.Household, closed: statement.Statement) -> Int {
+  is_covered = every i in 0..family.essential.size { closed.coverage.get(i)?.uncovered == 0 }
+  if is_covered { 0 } else { 1 }
+}
+
+// Both files are JSON, so the message has to say which one to correct.
+type UnreadableRecord { cause: json.Error }
+
+UnreadableRecord is Shown {
+  fn text(self) -> Text {
+    // An error's own text gives just the position of an unknown field, and not its name.
+    if @cause.path.is_empty() { return "the record: {@cause}" }
+    "the record: {json.quote(@cause.path)}: {@cause.reason}"
+  }
+}
+
+fn contents(file: cli.FileOrDash) -> List<u8> { io.reader_or_stdin(file.path()).read_all() }
+
+fn run(options: Options) -> u8 {
+  record_file = options.close else return print_plan(options)
+  print_statement(options.file, record_file)
 }
 
 fn main() -> u8 {

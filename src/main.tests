@@ -125,3 +125,128 @@ test "any household with sound names is planned" (drawn: household.Household, ef
   made = plan.make(family, effort) catch _ { return }
   expect report.text(family, made).starts_with("Care plan for ")
 }
+
+const march: [u8] = embed "../examples/march.json"
+const march_record: [u8] = embed "../examples/march-record.json"
+const march_statement: [u8] = embed "../examples/march.txt"
+
+// Closes the example's month, with these amounts carried in.
+fn close_with(actual: [u8], ann: Str = "0", ben: Str = "0") -> CommandResult {
+  family = march.utf8_lossy().replace(`"carried": 200`, `"carried": ` + ann).replace("-200", ben)
+  scenarios.write_file("march", family)
+  scenarios.write_file("record", actual)
+  run_command("march --close record")
+}
+
+fn rent_only(amount: Str) -> Text {
+  `{"month": "2027-03", "paid": [{"need": "Rent", "by": "Mom", "amount": ` + amount + "}]}"
+}
+
+test "the example's statement is printed, and either file can come from standard input"
+    with scenarios {
+  with_tool(() => {
+    printed = CommandResult { stdout: march_statement.utf8_lossy() }
+    expect close_with(march_record, "200", "-200") == printed
+    expect run_command("--close record -", input: march) == printed
+    expect run_command("--close - march", input: march_record) == printed
+    expect run_command("--close - -")
+      == refusal("the household and the record can't both be read from standard input (see --help)")
+  })
+}
+
+test "a statement has no Carried column unless something was carried in" with scenarios {
+  with_tool(() => {
+    expect close_with(march_record).stdout.contains("""
+        Who                Cash    Hours  Time credit  Burden  Load
+        Mom    500.00 of 500.00
+        Ann    120.00 of 200.00  6 of 20       120.00  240.00   40%
+        Ben  480.00 of 1,000.00  0 of 10         0.00  480.00   40%
+
+      """)
+
+    ran = close_with(march_record.replace(`"times": 3`, `"times": 3, "hours": 24`))
+    expect ran.stdout.contains("  Ann      0.00 of 200.00  24 of 20       480.00  480.00   80%\n")
+    expect ran.stdout.contains("  Ben  600.00 of 1,000.00   0 of 10         0.00  600.00   50%\n")
+    expect ran.stdout.ends_with("\nCarried to next month\n  Ann   120.00\n  Ben  -120.00\n")
+  })
+}
+
+test "an essential need that isn't recorded is listed, and the exit code is 1" with scenarios {
+  with_tool(() => {
+    ran = close_with(rent_only("900"))
+    expect ran.exit_code == 1
+    expect ran.stdout.contains("""
+      Uncovered needs
+        Pills     ESSENTIAL  100.00                  not recorded
+        Shopping  ESSENTIAL  4 of 4, 240.00 to hire  not recorded
+        Cable     optional   50.00                   not recorded
+
+      """)
+
+    expect close_with(march_record.replace(`"times": 3`, `"times": 2`)).exit_code == 1
+  })
+}
+
+test "a statement shows each payer, and money that bought no occasion" with scenarios {
+  actual = """
+    \{"month": "2027-03", "paid": [\{"need": "Rent", "by": "Ben", "amount": 1000},
+      \{"need": "Shopping", "by": "Ann", "amount": 15, "times": 0},
+      \{"need": "Rent", "by": "Mom", "amount": 20}, \{"need": "Rent", "by": "Ben", "amount": 0.01}]}
+    """
+
+  with_tool(() => {
+    expect close_with(actual).stdout.contains("""
+      Covered needs
+        Rent      Ben paid 1,000.01, Mom paid 20.00  1,020.01
+        Shopping  Ann paid 15.00                        15.00
+        Total                                        1,035.01
+
+      """)
+  })
+}
+
+test "a bad record is refused with what to correct" with scenarios {
+  with_tool(() => {
+    expect close_with(march_record.replace(`"times": 3`, `"times": 4`))
+      == refusal("Shopping is done or hired 5 times, but the household lists 4")
+    expect close_with(march_record.replace("2027-03", "2027-04"))
+      == refusal("the record is for 2027-04, but the household is for 2027-03")
+    expect close_with(march_record, "50", "-49.99")
+      == refusal("the siblings' carried amounts add up to 0.01, not zero")
+    expect close_with(rent_only("1700.01"))
+      == refusal("what was paid is 0.01 more than the whole family offered")
+    expect close_with(
+      march_record.replace(`"times": 3}`, `"hours": 743}, {"need": "Shopping", "by": "Ann"}`)
+    ) == refusal("Ann has 745.00 hours recorded, but the most is 744")
+    expect close_with(rent_only("-1"))
+      == refusal(`the record: "paid[0].amount": must be 0 to 1000000000`)
+    expect close_with(rent_only(`1, "tip": 2`))
+      == refusal(`the record: "paid[0].tip": line 1: the name at column 74 isn't allowed here`)
+    expect close_with("") == refusal("the record: must be JSON, but is empty")
+    expect run_command("march --close x") == refusal(`"x": no such file or folder`)
+  })
+}
+
+test "a name can't send control characters through a statement or its refusal" with scenarios {
+  with_tool(() => {
+    name = each("Mom", "Ann", "Rent", "paid")
+    scenarios.write_file("record", march_record.replace(name, `X\u001b[2J\n`))
+    ran = run_command("--close record -", input: march.replace(name, `X\u001b[2J\n`))
+    expect ran.exit_code == if name == "paid" { 2 } else { 0 }
+    expect not (ran.stdout + ran.stderr).has(0x1b)
+
+    refused = run_command("--close record -", input: march)
+    expect refused.exit_code == 2
+      and not refused.stderr.has(0x1b)
+      and refused.stderr.lines().size == 1
+  })
+}
+
+test "a damaged record is closed or refused, and never panics" (position: u16, byte: u8) {
+  var input = copy march_record
+  input[Int(position) % input.size] = byte
+  family = household.read(march)
+  actual = record.read(input) catch _ { return }
+  closed = statement.close(family, actual) catch _ { return }
+  expect report.statement_text(family, closed).starts_with("Closing statement for ")
+}
