@@ -2,7 +2,8 @@
 
 Divides an aging parent's bills and errands among their adult children by what each can spare, and
 counts time given alongside money paid. It gives the month's plan, the payments that settle it and
-the needs that are left uncovered. It's a Stet library, with a small command.
+the needs that are left uncovered. At the end of the month, it settles what really happened and
+carries the difference forward. It's a Stet library, with a small command.
 
     stet build
     tmp/main examples/february.json
@@ -18,7 +19,7 @@ places. An amount can be up to 1,000,000,000, and hours and `times` up to 744, t
 |-|-|
 | `month`, `hour_value` | The month, as `"2027-02"`, and the agreed value of a sibling's hour |
 | `parent` | `name`, and the most `money` that they put in |
-| `siblings` | `name`, the most `money` and `hours` that they offer, and any `travel_hours` there and back |
+| `siblings` | `name`, the most `money` and `hours` that they offer, any `travel_hours` there and back, and any amount `carried` from last month |
 | `essential`, `optional` | Bills and tasks, with the most important first |
 | a `"type": "bill"` | `name` and `amount` |
 | a `"type": "task"` | `name`, and the `hours` for one occasion. It may have `times` (1 by default), `hire_price` for one occasion, `remote` if it needs no travel, and `only`, a list of the siblings who can do it |
@@ -29,8 +30,8 @@ A bill or hired help is charged to the parent's account, unless its `paid_by` na
 1. Needs are covered in order, the essential ones first. Earlier tasks are reassigned or hired out
    if that makes room for a later need.
 2. The parent's money is spent first. A sibling's *burden* is their cash plus the value of their
-   hours, travel included, and their *load* is that as a part of all that they offered. Cash is
-   split to make the loads even.
+   hours, travel included. Their *load* is that plus what they carried in, as a part of all that
+   they offered, so it can be negative or over 100%. Cash is split to make the loads even.
 3. Tasks are shifted among the siblings and hired help while that makes the loads lighter or more
    even. Then a search saves any hours or money that it can without asking more of anyone. This
    finds a good arrangement, which isn't always the best, and can depend on the siblings' order.
@@ -42,6 +43,37 @@ give up on a need, as it did for 3 of 6,000 such families, and for 20 of 400 wit
 and `--effort 10` searches ten times as long. Hundreds of tasks that barely fit can take a minute,
 and past about 1,000 the search can give up at any effort.
 
+## Closing a month
+    tmp/main examples/march.json --close examples/march-record.json
+
+That prints the closing statement in [examples/march.txt](examples/march.txt), with the same exit
+codes as a plan. The [record](examples/march-record.json) says what really happened. It has the
+household's `month`, and up to three lists:
+
+| List | Each entry |
+|-|-|
+| `paid` | `need`, `by` (anyone in the family) and the total `amount`. For a task this is hired help, with `times` (1 by default) |
+| `done` | `need` (a task), `by` (a sibling), `times` (1 by default) and the total `hours` with travel. Without `hours`, they're counted as in a plan |
+| `sent` | `from`, `to` and `amount`, for money that has already passed between two people in the family |
+
+Entries add up. They may go against `only`, `paid_by`, a listed price or the hours that someone
+offered, and every hour earns credit. Cash is split as in a plan, and the settling payments allow for
+what was paid and sent. A bill with any entry is covered, and whatever is missing is "not recorded".
+
+A record is refused if it's for another month, names an unknown need or person, or uses a name that
+two needs share. It's also refused if a task is done and hired more often than its `times`, if one
+sibling has over 744 hours, or if more was paid than the whole family offered.
+
+### Carrying forward
+The statement ends with an amount for each sibling: what they carried in, plus their burden, less
+their fair part. Fair parts divide the siblings' total burden by the value of all that each offered.
+If those offers are worth nothing, everyone carries out what they carried in.
+
+Copy each amount, without its commas, into next month's household as that sibling's `carried`. It's
+positive for someone who is ahead and negative for someone who is behind, up to 1,000,000,000 either
+way, and the amounts have to add up to zero. Whoever is behind then gets more of the cash and tasks,
+within their offer. The amount itself is never paid out.
+
 ## As a library
 In your own project, run `stet add DIR family/parent_care`, where DIR is this folder.
 ```stet
@@ -51,9 +83,14 @@ pub fn payments(source: [u8]) -> List<Text> {
   made = parent_care.make_plan(parent_care.read(source))
   made.payments.map(payment => "{payment.from} pays {payment.to} {payment.amount}")
 }
+
+pub fn carried(household: [u8], record: [u8]) -> List<parent_care.Money> {
+  parent_care.close_month(parent_care.read(household), parent_care.read_record(record)).carried_out
+}
 ```
-You can also build a `Household` directly. A `Plan` has `coverage`, `parent_cash`, `shares`,
-`payments` and `uncovered()`, and `parent_care.text` writes it out.
+You can also build a `Household` or a `Record` directly. A `Plan` has `coverage`, `parent_cash`,
+`shares`, `payments` and `uncovered()`, and `parent_care.text` writes it out. A `Statement` has those
+and `carried_out`, and `parent_care.statement_text` writes it out.
 [parent_care.stet](parent_care.stet) lists all that you can use.
 
 ## What's proved

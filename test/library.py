@@ -10,10 +10,14 @@ project = Path(__file__).resolve().parent.parent
 caller = """\
 import time
 import family/parent_care { Bill, Household, Mistake, Parent, Payment, Sibling, Task }
+import family/parent_care { Done, Paid, Record, RecordMistake, Sent, Spending }
 import ./readme
 
 const february: [u8] = embed "february.json"
 const february_plan: [u8] = embed "february.txt"
+const march: [u8] = embed "march.json"
+const march_record: [u8] = embed "march-record.json"
+const march_statement: [u8] = embed "march.txt"
 
 test "the example's plan is the one that the command prints" {
   family = parent_care.read(february)
@@ -66,6 +70,34 @@ test "the caller chooses the effort, and can tell what's wrong with a name" {
   expect parent_care.make_plan(built("Mom"), effort: 0).coverage[2].reason == :search_limit
   expect parent_care.make_plan(built("Bo")) fails Mistake.unknown_payer("Rent", "Bo")
 }
+
+test "the example's statement is the one that the command prints" {
+  family = parent_care.read(march)
+  closed = parent_care.close_month(family, parent_care.read_record(march_record))
+  expect parent_care.statement_text(family, closed) == march_statement.utf8_lossy()
+  expect readme.carried(march, march_record) == [80, -80]
+}
+
+test "a record can be built directly, and each part of its statement can be read" {
+  family = built("Mom")
+  actual = Record {
+    month: family.month,
+    paid: [Paid { need: "Rent", by: "Ben", amount: 60 }],
+    done: [Done { need: "Errand", by: "Ben", times: 2 }],
+    sent: [Sent { from: "Mom", to: "Ben", amount: 30 }],
+  }
+
+  closed = parent_care.close_month(family, actual)
+  expect closed.parent_cash == 30
+  expect closed.coverage[0].spending == [Spending { by: "Ben", amount: 60 }]
+  expect closed.shares.map(share => share.burden()) == [30, 80]
+  expect closed.payments == [Payment { from: "Ann", to: "Ben", amount: 30 }]
+  expect closed.uncovered().map(row => row.uncovered) == [1, 1]
+  expect closed.carried_out == [-46.16, 46.16]
+
+  dear = Record { ..actual, paid: [Paid { need: "Roof", by: "Mom", amount: 900 }] }
+  expect parent_care.close_month(family, dear) fails RecordMistake.overspent(770)
+}
 """
 
 
@@ -78,8 +110,8 @@ with tempfile.TemporaryDirectory() as folder:
     user = Path(folder, "user")
     stet(folder, "new", "user", "tool", "empty")
     stet(user, "add", project, "family/parent_care")
-    for name in ["february.json", "february.txt"]:
-        (user / "src" / name).write_bytes((project / "examples" / name).read_bytes())
+    for sample in (project / "examples").iterdir():
+        (user / "src" / sample.name).write_bytes(sample.read_bytes())
     [example] = re.findall(r"```stet\n(.*?)```", (project / "README.md").read_text(), re.DOTALL)
     (user / "src/readme.stet").write_text(example)
     (user / "src/caller.stet").write_text(caller)
