@@ -53,6 +53,17 @@ def make_family(seed, sibling_count, task_count, bill_count):
     )
 
 
+def with_carry(seed, family):
+    rng = random.Random(seed)
+    most = rng.choice([10_000, 100_000, 1_000_000, 50_000_000_000])
+    cents = [rng.randint(-most, most) for _ in family["siblings"]]
+    siblings = [
+        dict(sibling, carried=(cents[i] - cents[i - 1]) / 100)
+        for i, sibling in enumerate(family["siblings"])
+    ]
+    return dict(family, siblings=siblings)
+
+
 def number(text):
     return Decimal(text.replace(",", ""))
 
@@ -127,10 +138,17 @@ def check(family):
 
 
 for seed in range(200):
-    plan = check(make_family(seed, sibling_count=2 + seed % 3, task_count=10, bill_count=6))
+    family = make_family(seed, sibling_count=2 + seed % 3, task_count=10, bill_count=6)
+    plan = check(family)
     assert "--effort" not in plan, f"the search gave up on family {seed}"
 
-check(make_family(0, sibling_count=12, task_count=60, bill_count=1000))
+    # Whatever is carried, the rules hold and the same needs are uncovered.
+    steered = check(with_carry(seed, family))
+    assert steered.split("\n\n")[4] == plan.split("\n\n")[4], seed
+
+large = make_family(0, sibling_count=12, task_count=60, bill_count=1000)
+check(large)
+check(with_carry(0, large))
 
 # The search gives up on an essential need in each of these. In the first two, saving money then
 # frees enough to pay for it, and it used to be left unpaid all the same.

@@ -1,0 +1,204 @@
+#!/usr/bin/env python3
+# Closes random months with the built program, one after another, and compares each printed
+# statement with a model that's written from the rules alone. All amounts are in hundredths.
+import json
+import os
+import random
+import re
+import subprocess
+import tempfile
+from collections import Counter
+from fractions import Fraction
+from math import floor
+
+most_money = 100_000_000_000
+most_hours = 74_400
+scaled = {"money", "amount", "hours", "travel_hours", "hour_value", "carried"}
+
+
+def as_json(value, key=None):
+    if isinstance(value, dict):
+        return {name: as_json(inner, name) for name, inner in value.items()}
+    if isinstance(value, list):
+        return [as_json(inner) for inner in value]
+    return value / 100 if key in scaled else value
+
+
+def run(family, record):
+    with tempfile.NamedTemporaryFile("w") as file:
+        json.dump(as_json(record), file)
+        file.flush()
+        command = [os.environ["PROGRAM"], "-", "--close", file.name]
+        source = json.dumps(as_json(family))
+        return subprocess.run(command, input=source, capture_output=True, text=True)
+
+
+def number(text):
+    return int(Fraction(text.split()[0].replace(",", "")) * 100)
+
+
+def rows_of(section):
+    return [re.split(r"  +", line.strip()) for line in section.splitlines()[1:] if line != "  none"]
+
+
+# Each cent goes to whoever it leaves with the lightest load, or to the first of them. A stake is
+# (limit, credit, capacity). The bisection only skips the cents whose place is beyond doubt.
+def split(total, stakes):
+    def paid_at(load):
+        return [min(max(floor(load * size) - credit, 0), limit) for limit, credit, size in stakes]
+
+    low, high = Fraction(-(2**60)), Fraction(2**60)
+    for _ in range(110):
+        middle = (low + high) / 2
+        low, high = (middle, high) if sum(paid_at(middle)) <= total else (low, middle)
+    paid = paid_at(low)
+    while sum(paid) < total:
+        able = [i for i, (limit, _, _) in enumerate(stakes) if paid[i] < limit]
+        paid[min(able, key=lambda i: Fraction(paid[i] + 1 + stakes[i][1], stakes[i][2]))] += 1
+    return paid
+
+
+# Returns what each sibling carries out, or none if the record has to be refused.
+def check(family, record):
+    parent, siblings = family["parent"], family["siblings"]
+    needs = {need["name"]: need for need in family["essential"] + family["optional"]}
+    travel = {sibling["name"]: sibling["travel_hours"] for sibling in siblings}
+    occasions, hours, paid, out_of_pocket = Counter(), Counter(), Counter(), Counter()
+    for entry in record["paid"]:
+        paid[entry["need"], entry["by"]] += entry["amount"]
+        out_of_pocket[entry["by"]] += entry["amount"]
+        if needs[entry["need"]]["type"] == "bill":
+            occasions[entry["need"]] = 1
+        else:
+            occasions[entry["need"]] += entry.get("times", 1)
+    for entry in record["done"]:
+        task, times = needs[entry["need"]], entry.get("times", 1)
+        each = task["hours"] + (0 if task["remote"] else travel[entry["by"]])
+        occasions[entry["need"]] += times
+        hours[entry["by"]] += entry.get("hours", times * each)
+    missing = {name: need.get("times", 1) - occasions[name] for name, need in needs.items()}
+    spent = sum(paid.values())
+    funds = parent["money"] + sum(sibling["money"] for sibling in siblings)
+
+    ran = run(family, record)
+    if spent > funds or min(missing.values()) < 0 or max(hours.values(), default=0) > most_hours:
+        assert (ran.returncode, ran.stdout) == (2, "") and ran.stderr, ran
+        return None
+    assert ran.returncode == any(missing[need["name"]] for need in family["essential"]), ran
+
+    sections = ran.stdout.split("\n\n")
+    covered, shares, payments, uncovered, _, carried = map(rows_of, sections[1:])
+    assert number(sections[5].split()[-1]) == funds - spent
+    assert {row[0] for row in uncovered} == {name for name in needs if missing[name]}
+    for name, _, count, why in uncovered:
+        assert why == "not recorded", why
+        assert needs[name]["type"] == "bill" or number(count) == 100 * missing[name], name
+    shown = {
+        (row[0], who): number(amount)
+        for row in covered[:-1]
+        for who, amount in re.findall(r"(\w+) paid ([\d,]+\.\d\d)", row[1])
+    }
+    assert shown == dict(paid) and (not covered or number(covered[-1][1]) == spent)
+
+    def worth(time):
+        return (time * family["hour_value"] + 50) // 100
+
+    sizes = [each["money"] + worth(each["hours"]) for each in siblings]
+    credits = [worth(hours[each["name"]]) for each in siblings]
+    stakes = [(s["money"], c + s["carried"], size) for s, c, size in zip(siblings, credits, sizes)]
+    from_parent = min(spent, parent["money"])
+    cash = split(spent - from_parent, stakes)
+    burdens = [cents + credit for cents, credit in zip(cash, credits)]
+    assert [number(row[1]) for row in shares[1:]] == [from_parent] + cash
+    for row, sibling, burden, size in zip(shares[2:], siblings, burdens, sizes):
+        assert (number(row[2]), number(row[4])) == (hours[row[0]], burden), row
+        if size:
+            load = Fraction(100 * (burden + sibling["carried"]), size)
+            assert abs(int(row[-1][:-1]) - load) <= Fraction(1, 2), row
+
+    transfers = [(entry["from"], entry["to"], entry["amount"]) for entry in record["sent"]]
+    transfers += [(*who.split(" pays "), number(amount)) for who, amount in payments]
+    for payer, payee, amount in transfers:
+        out_of_pocket[payer] += amount
+        out_of_pocket[payee] -= amount
+    assert [out_of_pocket[each["name"]] for each in [parent] + siblings] == [from_parent] + cash
+
+    total = sum(burdens)
+    fair = split(total, [(total if size else 0, 0, size) for size in sizes]) if any(sizes) else burdens
+    carried_out = [s["carried"] + burden - part for s, burden, part in zip(siblings, burdens, fair)]
+    assert [number(row[1]) for row in carried] == carried_out and sum(carried_out) == 0
+    return carried_out
+
+
+# An amount of any size up to `most`, and often one of the ends.
+def draw(rng, most):
+    return rng.choice([0, 1, most, *[rng.randint(0, most)] * 5]) if most else 0
+
+
+def make_month(rng, names, most, need_count):
+    siblings = [
+        dict(
+            name=name,
+            money=draw(rng, most),
+            hours=draw(rng, rng.choice([3000, most_hours])),
+            travel_hours=draw(rng, 300),
+        )
+        for name in names
+    ]
+    people = names + ["Mom"]
+    needs, paid, done = [], [], []
+    for i in range(need_count):
+        name = f"N{i}"
+        is_bill = i >= 20 or rng.random() < 0.5
+        if is_bill:
+            needs.append(dict(type="bill", name=name, amount=draw(rng, most)))
+        else:
+            hours, remote = 1 + draw(rng, 400), rng.random() < 0.3
+            needs.append(dict(type="task", name=name, hours=hours, times=7, remote=remote))
+        for _ in range(rng.randint(0, 3)):
+            entry = dict(need=name)
+            if not is_bill and rng.random() < 0.7:
+                entry["times"] = rng.randint(0, 3)
+            if is_bill or not names or rng.random() < 0.3:
+                paid.append(dict(entry, by=rng.choice(people), amount=draw(rng, most // need_count)))
+                continue
+            if rng.random() < 0.5:
+                entry["hours"] = draw(rng, most_hours if rng.random() < 0.1 else 2000)
+            done.append(dict(entry, by=rng.choice(names)))
+
+    pairs = [rng.sample(people, 2) for _ in range(rng.randrange(len(people)))]
+    sent = [{"from": payer, "to": payee, "amount": draw(rng, most)} for payer, payee in pairs]
+    rng.shuffle(paid)
+    cut = rng.randint(0, need_count)
+    family = dict(
+        month="2027-03",
+        hour_value=draw(rng, rng.choice([4000, most])),
+        parent=dict(name="Mom", money=draw(rng, most // 2)),
+        siblings=siblings,
+        essential=needs[:cut],
+        optional=needs[cut:],
+    )
+    return family, dict(month="2027-03", paid=paid, done=done, sent=sent)
+
+
+# Returns how many of the months had a statement. Each one's amounts are carried into the next.
+def close_months(seed, sibling_count, need_count, month_count):
+    rng = random.Random(seed)
+    names = [f"S{i}" for i in range(sibling_count)]
+    most = rng.choice([10, 100_000, 100_000, most_money])
+    carried, closed = [0] * sibling_count, 0
+    for _ in range(month_count):
+        family, record = make_month(rng, names, most, need_count)
+        for sibling, amount in zip(family["siblings"], carried):
+            sibling["carried"] = amount
+        carried_out = check(family, record)
+        closed += carried_out is not None
+        if carried_out is not None and all(abs(amount) <= most_money for amount in carried_out):
+            carried = carried_out
+    return closed
+
+
+closed = sum(close_months(seed, seed % 5, need_count=5, month_count=6) for seed in range(150))
+assert 600 < closed < 850, closed  # Of 900, so that refusals are tried too.
+
+assert close_months(1, sibling_count=100, need_count=50_000, month_count=1) == 1
