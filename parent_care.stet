@@ -74,6 +74,7 @@ pub fn read_record(source: [u8]) -> Record fails json.Error { record.read(source
 // Fails if a plan would, or if the record doesn't fit the household.
 pub fn close_month(family: Household, actual: Record) -> Statement fails Mistake | RecordMistake {
   // So all that's proved of `statement.close` holds for this too.
+  claim succeeds == (family.is_sound() and actual.fits(family))
   claim if succeeds { result == statement.close(family, actual) }
 
   statement.close(family, actual)

@@ -96,7 +96,7 @@ pub spec fn Coverage.accounts_for(self, need: Need, siblings: [Sibling]) -> Bool
     and every at in 0..siblings.size { @turns[at] == 0 or is_able(siblings[at], need) }
 }
 
-spec fn occasions(need: Need) -> Int {
+pub spec fn occasions(need: Need) -> Int {
   if need is :task(task) { task.times } else { 1 }
 }
 

@@ -168,7 +168,7 @@ spec fn Household.may_pay(self, payer: Name?) -> Bool {
   name == @parent.name or @lists(name)
 }
 
-spec fn Household.lists(self, name: Text) -> Bool {
+pub spec fn Household.lists(self, name: Text) -> Bool {
   any sibling in @siblings { sibling.name == name }
 }
 

@@ -1,4 +1,5 @@
 // What became of each need, according to the month's record.
+import ./coverage { occasions }
 import ./household { Household, Money, Need, Times }
 import ./record { Done, Mistake, Paid, Record }
 
@@ -16,15 +17,37 @@ pub data Outcome {
 
 pub fn Outcome.cost(self) -> Money { @spending.sum(spent => spent.amount) }
 
+// Whether the row counts just the occasions that are recorded, and has the rest as uncovered.
+pub spec fn Outcome.accounts_for(self, need: Need, actual: Record) -> Bool {
+  @need == need
+    and @paid == actual.times_paid(need)
+    and @uncovered == occasions(need) - actual.times_paid(need) - actual.times_done(need)
+}
+
 // Returns a row for each essential need, and then for each optional one. Fails if a task has more
 // occasions recorded than it has, since one of them might be credited twice.
 pub fn rows_of(actual: Record, family: Household) -> List<Outcome> fails Mistake {
+  spec needs = family.essential + family.optional
+  claim succeeds == every need in needs { actual.is_within_times(need) }
+  claim if succeeds {
+    result.size == needs.size
+      and every i in 0..needs.size { result[i].accounts_for(needs[i], actual) }
+  }
+
   paid = actual.paid.group_by(entry => entry.need)
   done = actual.done.group_by(entry => entry.need)
   var rows = List<Outcome>()
-  for need in family.needs() {
+  for at, need in family.needs() {
+    invariant rows.size == at and every i in 0..at {
+      actual.is_within_times(needs[i]) and rows[i].accounts_for(needs[i], actual)
+    }
+
     name = need.name()
-    rows.push(row_of(need, paid.get(name) else [], done.get(name) else [], family))
+    its_paid = paid.get(name) else []
+    its_done = done.get(name) else []
+    prove its_paid == actual.paid.filter(entry => entry.need == need.name())
+    prove its_done == actual.done.filter(entry => entry.need == need.name())
+    rows.push(row_of(need, its_paid, its_done, family))
   }
 
   rows
@@ -42,14 +65,13 @@ fn row_of(need: Need, paid: [Paid], done: [Done], family: Household) -> Outcome 
     fail Mistake.too_many_times(need.name(), recorded, need.times())
   }
 
-  turns = family.siblings.map(sibling => Times(done.sum(entry => if entry.by == sibling.name {
-    entry.times
-  } else {
-    0
-  })))
-
+  turns = family.siblings.map(sibling => Times(times_by(sibling.name, done)))
   spending = paid
     .group_by(entry => entry.by)
     .map((payer, entries) => Spending { by: payer, amount: entries.sum(entry => entry.amount) })
   Outcome { need, turns, paid: bought, uncovered: need.times() - recorded, spending }
+}
+
+fn times_by(name: Text, done: [Done]) -> Int {
+  done.sum(entry => if entry.by == name { entry.times } else { 0 })
 }

@@ -1,7 +1,10 @@
 // What really happened in a month, as the family records it.
 import json { Json }
 import time
-import ./household { Amount, Hours, Household, Money, MonthHours, Name, Need, Times, money }
+import ./coverage { hundredths_for, occasions }
+import ./household {
+  Amount, Hours, Household, Money, MonthHours, Name, Need, Sibling, Task, Times, money,
+}
 
 // Money that someone in the family paid for a bill, or for hired help.
 pub data Paid {
@@ -70,10 +73,15 @@ pub fn read(source: [u8]) -> Record { json.decode_strict<Record>(source) }
 
 // Fails unless the record is for this month, and each entry names what its form asks for.
 pub fn Record.check_entries(self, family: Household) fails Mistake {
+  claim succeeds == @has_sound_entries(family)
+
   if @month != family.month { fail Mistake.wrong_month(@month, family.month) }
 
   needs = family.needs().group_by(need => need.name())
+  prove is_index(needs, family)
   for at, paid in @paid {
+    invariant every earlier in @paid[..at] { earlier.is_sound(family) }
+
     entry = "paid[{at}]"
     need = need_named(paid.need, needs, entry)
     if need is :bill(_) and paid.times is not none {
@@ -84,6 +92,8 @@ pub fn Record.check_entries(self, family: Household) fails Mistake {
   }
 
   for at, done in @done {
+    invariant every earlier in @done[..at] { earlier.is_sound(family) }
+
     entry = "done[{at}]"
     if need_named(done.need, needs, entry) is :bill(_) { fail Mistake.bill_done(entry, done.need) }
     if not family.has_sibling(done.by) { fail Mistake.not_a_sibling(entry, done.by) }
@@ -97,6 +107,16 @@ pub fn Record.check_entries(self, family: Household) fails Mistake {
   }
 }
 
+spec fn is_index(needs: Map<Text, List<Need>>, family: Household) -> Bool {
+  every name: Text {
+    if needs.get(name) is some(named) {
+      named.size > 0 and named == needs_named(name, family)
+    } else {
+      needs_named(name, family).is_empty()
+    }
+  }
+}
+
 fn need_named(name: Text, needs: Map<Text, List<Need>>, entry: Text) -> Need {
   named = needs.get(name) else fail Mistake.unknown_need(entry, name)
   if named.size > 1 { fail Mistake.shared_name(entry, name) }
@@ -105,16 +125,29 @@ fn need_named(name: Text, needs: Map<Text, List<Need>>, entry: Text) -> Need {
 
 // Each sibling's hours, in the household's order. The entries have to have passed their check.
 pub fn Record.hours_given(self, family: Household) -> List<Hours> fails Mistake {
+  claim succeeds == @is_within_hours(family)
+  claim if succeeds {
+    result.size == family.siblings.size and every at in 0..result.size {
+      result[at].units == @hundredths_given(family.siblings[at], family)
+    }
+  }
+
   done = @done.group_by(entry => entry.need)
+  needs = family.needs()
   var totals = List<Hours>()
-  for sibling in family.siblings {
+  for at, sibling in family.siblings {
+    invariant totals.size == at and every i in 0..at {
+      totals[i].units == @hundredths_given(family.siblings[i], family) <= 74_400
+    }
+
     var total: Hours = 0
-    for need in family.needs() {
+    for count, need in needs {
+      invariant 0 <= total.units == needs[..count].sum(each => @hundredths_on(each, sibling))
+
       :task(task) = need else continue
-      for entry in done.get(task.name) else [] {
-        if entry.by != sibling.name { continue }
-        total += entry.hours else (task.hours_with_travel(sibling) * entry.times)
-      }
+      entries = done.get(task.name) else []
+      prove entries == @done.filter(entry => entry.need == task.name)
+      total += hours_in(entries, task, sibling)
     }
 
     if MonthHours.of(total) is none { fail Mistake.too_many_hours(sibling.name, total) }
@@ -124,8 +157,23 @@ pub fn Record.hours_given(self, family: Household) -> List<Hours> fails Mistake 
   totals
 }
 
+// This sibling's hours in the entries for one task.
+fn hours_in(entries: [Done], task: Task, sibling: Sibling) -> Hours {
+  claim 0 <= result.units == entries.sum(entry => entry.hundredths_of(sibling, :task(task)))
+
+  var total: Hours = 0
+  for entry in entries {
+    if entry.by != sibling.name { continue }
+    total += entry.hours else (task.hours_with_travel(sibling) * entry.times)
+  }
+
+  total
+}
+
 // What this person has paid and sent so far, less what they were sent.
 pub fn Record.advanced_by(self, name: Text) -> Money {
+  claim result.units == @cents_advanced(name)
+
   var total: Money = 0
   for entry in @paid {
     if entry.by == name { total += entry.amount }
@@ -137,4 +185,79 @@ pub fn Record.advanced_by(self, name: Text) -> Money {
   }
 
   total
+}
+
+// Whether a month can be closed with this record.
+pub spec fn Record.fits(self, family: Household) -> Bool {
+  offered = family.parent.money.units + family.siblings.sum(sibling => sibling.money.units)
+  @has_sound_entries(family)
+    and @is_within_hours(family)
+    and @paid.sum(entry => entry.amount.units) <= offered
+    and every need in family.essential + family.optional { @is_within_times(need) }
+}
+
+spec fn Record.has_sound_entries(self, family: Household) -> Bool {
+  @month == family.month
+    and (every entry in @paid { entry.is_sound(family) })
+    and (every entry in @done { entry.is_sound(family) })
+    and (every entry in @sent { entry.is_sound(family) })
+}
+
+spec fn Paid.is_sound(self, family: Household) -> Bool {
+  named = needs_named(@need, family)
+  named.size == 1 and (named[0] is :task(_) or @times is none) and is_in(family, @by)
+}
+
+spec fn Done.is_sound(self, family: Household) -> Bool {
+  named = needs_named(@need, family)
+  named.size == 1 and named[0] is :task(_) and family.lists(@by)
+}
+
+spec fn Sent.is_sound(self, family: Household) -> Bool {
+  is_in(family, @from) and is_in(family, @to) and @from != @to
+}
+
+spec fn is_in(family: Household, name: Text) -> Bool {
+  name == family.parent.name or family.lists(name)
+}
+
+spec fn needs_named(name: Text, family: Household) -> [Need] {
+  (family.essential + family.optional).filter(need => need.name() == name)
+}
+
+spec fn Record.is_within_hours(self, family: Household) -> Bool {
+  every sibling in family.siblings { @hundredths_given(sibling, family) <= 74_400 }
+}
+
+pub spec fn Record.is_within_times(self, need: Need) -> Bool {
+  @times_paid(need) + @times_done(need) <= occasions(need)
+}
+
+pub spec fn Record.times_paid(self, need: Need) -> Int {
+  entries = @paid.filter(entry => entry.need == need.name())
+  if need is :bill(_) { min(entries.size, 1) } else { entries.sum(entry => entry.times else 1) }
+}
+
+pub spec fn Record.times_done(self, need: Need) -> Int {
+  @done.filter(entry => entry.need == need.name()).sum(entry => entry.times)
+}
+
+pub spec fn Record.hundredths_given(self, sibling: Sibling, family: Household) -> Int {
+  (family.essential + family.optional).sum(need => @hundredths_on(need, sibling))
+}
+
+spec fn Record.hundredths_on(self, need: Need, sibling: Sibling) -> Int {
+  :task(task) = need else return 0
+  @done.filter(entry => entry.need == task.name).sum(entry => entry.hundredths_of(sibling, need))
+}
+
+spec fn Done.hundredths_of(self, sibling: Sibling, need: Need) -> Int {
+  if @by != sibling.name { return 0 }
+  if @hours is some(hours) { hours.units } else { @times * hundredths_for(sibling, need) }
+}
+
+pub spec fn Record.cents_advanced(self, name: Text) -> Int {
+  @paid.sum(entry => if entry.by == name { entry.amount.units } else { 0 })
+    + @sent.sum(entry => if entry.from == name { entry.amount.units } else { 0 })
+    - @sent.sum(entry => if entry.to == name { entry.amount.units } else { 0 })
 }

@@ -14,10 +14,57 @@ pub data Statement {
   carried_out: List<Money>,  // Each sibling's `carried` for next month, in the household's order.
 }
 
-pub fn Statement.uncovered(self) -> List<Outcome> { @coverage.filter(row => row.uncovered > 0) }
+pub fn Statement.uncovered(self) -> List<Outcome> {
+  claim every row in @coverage { result.has(row) == (row.uncovered > 0) }
+
+  @coverage.filter(row => row.uncovered > 0)
+}
 
 // Fails with a `household.Mistake` as a plan does, or with a `record.Mistake`.
 pub fn close(family: Household, actual: Record) -> Statement {
+  claim succeeds == (family.is_sound() and actual.fits(family))
+
+  // Contributions equal what was really paid, to the cent, and the parent's money goes first.
+  spec cents_paid = actual.paid.sum(entry => entry.amount.units)
+  claim if succeeds {
+    result.parent_cash.units + result.shares.sum(share => share.cash.units) == cents_paid
+      and result.parent_cash.units == min(cents_paid, family.parent.money.units)
+  }
+
+  // Nobody contributes more money than they offered, and every recorded hour earns credit.
+  claim if succeeds {
+    result.shares.size == family.siblings.size and every at in 0..family.siblings.size {
+      result.shares[at].suits(family.siblings[at], family)
+        and result.shares[at].hours.units == actual.hundredths_given(family.siblings[at], family)
+    }
+  }
+
+  claim if succeeds { shares.is_even(result.shares, family.siblings) }
+
+  // Whatever the record doesn't account for is uncovered.
+  spec needs = family.essential + family.optional
+  claim if succeeds {
+    result.coverage.size == needs.size
+      and every i in 0..needs.size { result.coverage[i].accounts_for(needs[i], actual) }
+  }
+
+  // After the payments, everyone is out of pocket by exactly their contribution.
+  claim if succeeds {
+    out_of_pocket(family.parent.name, actual, result.payments) == result.parent_cash.units
+      and every share in result.shares {
+        out_of_pocket(share.name, actual, result.payments) == share.cash.units
+      }
+  }
+
+  claim if succeeds { settle.is_direct(result.payments) }
+  claim if succeeds {
+    every payment in result.payments { payment.amount > 0 }
+  }
+
+  // The amounts carried to next month add up to zero, and each is measured from a fair part.
+  claim if succeeds { result.carried_out.sum(amount => amount.units) == 0 }
+  claim if succeeds { carry.is_fair(result.shares, result.carried_out) }
+
   family.check()
   actual.check_entries(family)
   rows = outcome.rows_of(actual, family)
@@ -38,6 +85,14 @@ pub fn close(family: Household, actual: Record) -> Statement {
 }
 
 fn settle_up(parent: Text, actual: Record, divided: Shares) -> List<Payment> {
+  claim out_of_pocket(parent, actual, result) == divided.parent.units
+  claim every share in divided.siblings {
+    out_of_pocket(share.name, actual, result) == share.cash.units
+  }
+
+  claim settle.is_direct(result)
+  claim every payment in result { payment.amount > 0 }
+
   var debts = divided.siblings.map(share => Debt {
     name: share.name,
     owes: share.cash - actual.advanced_by(share.name),
@@ -45,4 +100,9 @@ fn settle_up(parent: Text, actual: Record, divided: Shares) -> List<Payment> {
 
   debts.push(Debt { name: parent, owes: divided.parent - actual.advanced_by(parent) })
   settle.payments_for(debts)
+}
+
+// The cents that leave a person's account over the month, less those that come into it.
+spec fn out_of_pocket(name: Text, actual: Record, payments: [Payment]) -> Int {
+  actual.cents_advanced(name) + settle.net_sent(payments, name)
 }
