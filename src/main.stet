@@ -26,36 +26,36 @@ Options is cli.Cli {
 }
 
 // Returns the exit code, which is 1 if an essential need is uncovered.
-fn print_plan(options: Options) -> u8 {
+fn run(options: Options) -> u8 {
   claim before plan.make(_, effort) { effort == options.effort * plan.default_effort }
-  claim if succeeds {
+  claim if succeeds and options.close is none {
     any plan.make(planned, _) returned given { result == exit_code_for(planned, given) }
   }
 
+  claim if succeeds and options.close is not none {
+    any statement.close(ended, _) returned given { result == closing_code_for(ended, given) }
+  }
+
   family = household.read(contents(options.file))
+  if options.close is some(record_file) { return print_statement(family, record_file) }
+
   made = plan.make(family, plan.default_effort * options.effort)
   io.write_stdout(report.text(family, made))
   if made.coverage[..family.essential.size].any(row => row.uncovered > 0) { 1 } else { 0 }
+}
+
+fn print_statement(family: household.Household, record_file: cli.FileOrDash) -> u8 {
+  source = contents(record_file)
+  actual = record.read(source) catch e { fail UnreadableRecord { cause: e } }
+  closed = statement.close(family, actual)
+  io.write_stdout(report.statement_text(family, closed))
+  if closed.coverage[..family.essential.size].any(row => row.uncovered > 0) { 1 } else { 0 }
 }
 
 // The reason doesn't matter, so a need that the search gave up on counts as uncovered too.
 spec fn exit_code_for(family: household.Household, made: plan.Plan) -> Int {
   is_covered = every i in 0..family.essential.size { made.coverage.get(i)?.uncovered == 0 }
   if is_covered { 0 } else { 1 }
-}
-
-// Returns the exit code, which is 1 if an essential need wasn't recorded in full.
-fn print_statement(household_file: cli.FileOrDash, record_file: cli.FileOrDash) -> u8 {
-  claim if succeeds {
-    any statement.close(given, _) returned made { result == closing_code_for(given, made) }
-  }
-
-  family = household.read(contents(household_file))
-  source = contents(record_file)
-  actual = record.read(source) catch e { fail UnreadableRecord { cause: e } }
-  closed = statement.close(family, actual)
-  io.write_stdout(report.statement_text(family, closed))
-  if closed.coverage[..family.essential.size].any(row => row.uncovered > 0) { 1 } else { 0 }
 }
 
 spec fn closing_code_for(family: household.Household, closed: statement.Statement) -> Int {
@@ -75,11 +75,6 @@ UnreadableRecord is Shown {
 }
 
 fn contents(file: cli.FileOrDash) -> List<u8> { io.reader_or_stdin(file.path()).read_all() }
-
-fn run(options: Options) -> u8 {
-  record_file = options.close else return print_plan(options)
-  print_statement(options.file, record_file)
-}
 
 fn main() -> u8 {
   options = cli.read<Options>("parent-care") catch e { return cli.report(e) }
