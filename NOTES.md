@@ -6,6 +6,9 @@
   of that order, or an amount that was already near the limit.
 - **May a sibling who is behind pay for dear help that relieves someone else?** Here they may, since
   it evens the loads. They aren't made to pay for help that only replaces cheaper time of their own.
+- **Should a plan say when it ran out of effort while balancing?** Here it doesn't. In a family of a
+  dozen siblings and dozens of tasks, that can leave a saving unmade, with or without carried
+  amounts.
 
 ## Rules that must always hold
 1. Whatever is carried, nobody is asked for more money or more hours than they offered, and that
@@ -23,7 +26,8 @@
    what's carried, as a part of what they can spare.
 7. The amounts carried into a month add up to zero, and so do those carried out of it, to the cent.
 8. What's carried doesn't change which needs a plan covers, unless the search gave up. It's never
-   itself paid out, and never makes work or spending that could be saved for free.
+   itself paid out, and never makes work or spending that could be saved for free, as far as the
+   search's effort reaches.
 
 ## Other rules
 - A plan pays a bill whole or not at all. To allow installments, list them as separate bills.
@@ -48,10 +52,10 @@
 - If siblings are equally due an odd cent, it goes to the one who is listed first.
 - Two people can't have the same name, even in different case. `paid_by` and `only` have to spell a
   name exactly, and an unknown field is refused.
-- A sibling who offers nothing has no load and no fair part. They keep what they carried in, plus the
-  value of any hours that they gave.
+- A sibling who offers nothing has no load and no fair part. They keep what they carried in, plus
+  the value of any hours that they gave.
 - A load is shown to the nearest percent, and a half is rounded away from zero.
-- A record has to spell needs and people exactly. It's refused if it gives `times` for a bill, or has
-  someone send money to themselves.
+- A record has to spell needs and people exactly. It's refused if it gives `times` for a bill, or
+  has someone send money to themselves.
 - A record's amounts, `hours` and `times` may be 0. An entry with `times` of 0 adds its money or
   hours and no occasion, as when two people split the price of one hired visit.

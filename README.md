@@ -8,8 +8,9 @@ carries the difference forward. It's a Stet library, with a small command.
     stet build
     tmp/main examples/february.json
 
-That prints [examples/february.txt](examples/february.txt). Give `-` to read standard input. The exit
-code is 0 if every essential need is covered, 1 if one isn't, and 2 for bad input or failed output.
+That prints [examples/february.txt](examples/february.txt). Give `-` to read standard input. The
+exit code is 0 if every essential need is covered, 1 if one isn't, and 2 for bad input or failed
+output.
 
 ## Describing a month
 Start from [examples/february.json](examples/february.json). Money and hours have up to two decimal
@@ -41,7 +42,9 @@ task nearly always get an exact answer in well under a second. When offers are t
 give up on a need, as it did for 3 of 6,000 such families, and for 20 of 400 with six siblings and
 16 tasks. With tasks that come up several times a day, it was about 1 in 100. The plan then says so,
 and `--effort 10` searches ten times as long. Hundreds of tasks that barely fit can take a minute,
-and past about 1,000 the search can give up at any effort.
+and past about 1,000 the search can give up at any effort. Step 3 can run out of effort too, without
+saying so. With 12 siblings and 60 tasks, it missed a swap that would save time or money in 7 of 25
+plans, and in 11 of 25 with amounts carried. It missed none with six siblings and 16 tasks.
 
 ## Closing a month
     tmp/main examples/march.json --close examples/march-record.json
@@ -57,8 +60,9 @@ household's `month`, and up to three lists:
 | `sent` | `from`, `to` and `amount`, for money that has already passed between two people in the family |
 
 Entries add up. They may go against `only`, `paid_by`, a listed price or the hours that someone
-offered, and every hour earns credit. Cash is split as in a plan, and the settling payments allow for
-what was paid and sent. A bill with any entry is covered, and whatever is missing is "not recorded".
+offered, and every hour earns credit. Cash is split as in a plan, and the settling payments allow
+for what was paid and sent. A bill with any entry is covered, and whatever is missing is "not
+recorded".
 
 A record is refused if it's for another month, names an unknown need or person, or uses a name that
 two needs share. It's also refused if a task is done and hired more often than its `times`, if one
@@ -89,14 +93,14 @@ pub fn carried(household: [u8], record: [u8]) -> List<parent_care.Money> {
 }
 ```
 You can also build a `Household` or a `Record` directly. A `Plan` has `coverage`, `parent_cash`,
-`shares`, `payments` and `uncovered()`, and `parent_care.text` writes it out. A `Statement` has those
-and `carried_out`, and `parent_care.statement_text` writes it out.
+`shares`, `payments` and `uncovered()`, and `parent_care.text` writes it out. A `Statement` has
+those and `carried_out`, and `parent_care.statement_text` writes it out.
 [parent_care.stet](parent_care.stet) lists all that you can use.
 
 ## What's proved
 The planner refuses a household exactly when two people share a name, `paid_by` names someone
-outside the family, or `only` names someone who isn't a sibling. These hold for every plan that it
-returns:
+outside the family, `only` names someone who isn't a sibling, or what's carried doesn't add up to
+zero. These hold for every plan that it returns, whatever is carried:
 - Contributions equal the covered bills and hired help, to the cent, and the parent's go first.
 - Nobody, the parent included, contributes more money than they offered, or less than nothing. Until
   the payments are made, the bills that are charged to someone's account can come to more.
@@ -108,8 +112,23 @@ returns:
   sends and receives, or sends more in all than they offered.
 - `uncovered()` lists just the needs that have an uncovered occasion.
 
-Once the command has printed a plan, its exit code is 0 if every essential need is covered, and 1 if
-not, whatever the reason. It multiplies the search's effort by `--effort`.
+Once both files are read, closing a month is refused exactly when the household would be, or for a
+reason in "Closing a month", or for an entry that doesn't fit its form. These hold for every
+statement:
+- Contributions equal what was really paid, to the cent, and the parent's go first. Nobody
+  contributes more money than they offered, or less than nothing.
+- A sibling's time credit is the value of all their recorded hours, to the nearest cent, and cash is
+  split as evenly as in a plan.
+- A need's occasions that aren't recorded as done or paid for are uncovered, and no task has more
+  recorded than its `times`.
+- After the settling payments, and what was already paid and sent, everyone is out of pocket by
+  exactly their contribution. Each payment is above zero, and nobody both sends and receives one.
+- The amounts carried to next month add up to zero. Each is what was carried in, plus the burden,
+  less a fair part, and any two fair parts are in proportion to the offers, give or take a cent
+  each. If the offers are worth nothing, each is what was carried in.
+
+Once the command has printed a plan or a statement, its exit code is 0 if every essential need is
+covered, and 1 if not, whatever the reason. It multiplies the search's effort by `--effort`.
 
 ### Checked on every call
 The search isn't proved, so its answer is checked, and a bug that broke one of these rules would
@@ -130,12 +149,17 @@ stop the program. It's proved that no plan is returned unless:
 only tested.
 
 ### Only tested
-- That no household with sound names stops the program, at one of those checks or elsewhere.
+- That no sound household or record stops the program, at one of those checks or elsewhere.
 - Against a model that tries everything, on small families: that needs are covered in their order,
   that no rearranging would fit in a need that's said to have no room (short of spending money
   that's held), that the reasons are the right ones, that the least is spent while money is held,
   and that no hours or money could be saved without adding to someone's hours or to the spending.
 - Who does which task, and what's hired. The proofs would allow one sibling to do it all, within
   their offer. On small families, about 99 plans in 100 come close to the best balance.
+- That what's carried doesn't change which needs are covered, unless the search gave up, and that on
+  small families it leaves no hours or money that could be saved for free.
+- Who gets an odd cent, and a statement's list of who did and who paid what for each need. Printed
+  statements are compared with a model, over runs of several months.
 - That a higher `--effort` finds more, and that another project can add the library and call it.
-- Reading the JSON, the printed plan, and the messages and exit code for bad input or failed output.
+- Reading the JSON, the printed plan and statement, and the messages and exit code for bad input or
+  failed output.

@@ -17,8 +17,7 @@ const strain_effort = 50
 // Trimming searches once for each source in every plan, so each search gets less of the effort.
 const trim_divisor = 10
 
-// What's done for negative loads makes the others seem heavier too, but by less than 1 in this
-// many.
+// Lifting negative loads adds less than 1/lift_divisor to how heavy any other load seems.
 const lift_divisor = 100.0
 
 // Some occasions of one job, going from one source to another.

@@ -1,3 +1,4 @@
+import ./household { Carried }
 import ./plan
 import ./samples { bill, carrying, family, sibling, task }
 
@@ -36,4 +37,14 @@ test "what's carried has a column, and counts in each load" {
 test "a load is rounded the same way on either side of zero" {
   loads: List<Money> = [-1.50, -1.49, -0.50, -0.49, 0, 0.49, 0.50, 1.49, 1.50]
   expect loads.map(part => percent(part, 100)).join(" ") == "-2% -1% -1% 0% 0% 0% 1% 1% 2%"
+}
+
+test "the tasks even out the loads, as far as they can" {
+  people = [sibling("Ann", 0, 10), sibling("Ben", 0, 10)]
+  (amount, loads) = each((Carried(25), "20% 20%"), (Carried(1000), "400% -360%"))
+  home = carrying(Household { ..family(people, [task("Visit", 1, 4)]), hour_value: 25 }, [
+    amount,
+    -amount,
+  ])
+  expect text(home, plan.make(home)).words().filter(word => word.ends_with("%")).join(" ") == loads
 }

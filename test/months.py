@@ -124,7 +124,8 @@ def check(family, record):
     assert [out_of_pocket[each["name"]] for each in [parent] + siblings] == [from_parent] + cash
 
     total = sum(burdens)
-    fair = split(total, [(total if size else 0, 0, size) for size in sizes]) if any(sizes) else burdens
+    unlimited = [(total if size else 0, 0, size) for size in sizes]
+    fair = split(total, unlimited) if any(sizes) else burdens
     carried_out = [s["carried"] + burden - part for s, burden, part in zip(siblings, burdens, fair)]
     assert [number(row[1]) for row in carried] == carried_out and sum(carried_out) == 0
     return carried_out
@@ -160,7 +161,8 @@ def make_month(rng, names, most, need_count):
             if not is_bill and rng.random() < 0.7:
                 entry["times"] = rng.randint(0, 3)
             if is_bill or not names or rng.random() < 0.3:
-                paid.append(dict(entry, by=rng.choice(people), amount=draw(rng, most // need_count)))
+                payer = rng.choice(people)
+                paid.append(dict(entry, by=payer, amount=draw(rng, most // need_count)))
                 continue
             if rng.random() < 0.5:
                 entry["hours"] = draw(rng, most_hours if rng.random() < 0.1 else 2000)
