@@ -1,18 +1,14 @@
 # Notes
 
 ## Open questions for the owner
-- **What if a statement carries out more than 1,000,000,000?** Here it prints the exact amount, so
-  that the amounts add up to zero, and next month's household refuses it. It takes a month's burden
-  of that order, or an amount that was already near the limit.
-- **May a sibling who is behind pay for dear help that relieves someone else?** Here they may, since
-  it evens the loads. They aren't made to pay for help that only replaces cheaper time of their own.
-- **Should a plan say when it ran out of effort while balancing?** Here it doesn't. In a family of a
-  dozen siblings and dozens of tasks, that can leave a saving unmade, with or without carried
-  amounts.
+- **May a repayment take a sibling past the money that they offered?** Here it may not, by rule 1.
+  "As much as they can" is their offer less their contribution, whatever `repay` is, and the rest is
+  carried. So someone who offered only hours never repays.
 
 ## Rules that must always hold
 1. Whatever is carried, nobody is asked for more money or more hours than they offered, and that
-   includes the parent. A statement credits the hours that were really given, even beyond the offer.
+   includes the parent. A sibling's contribution and repayments count together. A statement credits
+   the hours that were really given, even beyond the offer.
 2. What everyone contributes adds up to the covered bills and hired help, to the cent. In a
    statement, that's what was really paid.
 3. Each visit is made by one sibling, or hired, or listed as uncovered. It's never credited as both
@@ -22,16 +18,31 @@
 5. After the settling payments, everyone is out of pocket by exactly their contribution, counting in
    a statement what they paid, sent and received. Each payment is above zero, and goes straight from
    someone who owes to someone who is owed.
-6. Nobody pays cash while a sibling who has money left has a lighter load. A load is the burden plus
-   what's carried, as a part of what they can spare.
+6. Nobody pays cash toward the bills while a sibling who has money left has a lighter load. A load
+   is the burden plus what's carried, as a part of what they can spare.
 7. The amounts carried into a month add up to zero, and so do those carried out of it, to the cent.
-8. What's carried doesn't change which needs a plan covers, unless the search gave up. It's never
-   itself paid out, and never makes work or spending that could be saved for free, as far as the
-   search's effort reaches.
+8. What's carried doesn't change which needs a plan covers, unless the search gave up. It's paid
+   out only by a repayment, and never makes work or spending that could be saved for free, as far as
+   the search's effort reaches.
+9. A repayment moves each sibling's carried amount toward zero by exactly what they repay or are
+   repaid, and never past it. Each is above zero, and goes straight from a sibling who's behind to
+   one who's ahead.
+10. Repayments come on top of the settling payments, and pay no bill. They change nothing in a
+    statement but what's carried to next month.
 
 ## Other rules
 - A plan pays a bill whole or not at all. To allow installments, list them as separate bills.
-- Nobody is paid for time. It lowers the cash that a sibling owes, as far as zero.
+- Nobody is paid for time, except by a repayment. It lowers the cash that a sibling owes, as far as
+  zero.
+- Each sibling who's behind repays as much as they can, up to the record's `repay`. Those who are
+  ahead share the total by how far ahead each is, with odd cents as for cash.
+- Who repays whom is chosen as for the settling payments, the largest amounts first. The lines are
+  listed in the household's order, by who repays and then by who is repaid.
+- A statement prints the exact amount to carry, even above 1,000,000,000, which next month's
+  household refuses.
+- A sibling who is behind may pay for dear help that relieves someone else, but not for help that
+  only replaces cheaper time of their own.
+- A plan doesn't say when it ran out of effort while balancing, which can leave a saving unmade.
 - While an essential need that has a price is uncovered, the money that's left is held, even if it's
   too little to pay for that need.
 - An essential need that can't be covered doesn't stop later essential ones from being covered, even
@@ -53,7 +64,7 @@
 - Two people can't have the same name, even in different case. `paid_by` and `only` have to spell a
   name exactly, and an unknown field is refused.
 - A sibling who offers nothing has no load and no fair part. They keep what they carried in, plus
-  the value of any hours that they gave.
+  the value of any hours that they gave, less what they're repaid.
 - A load is shown to the nearest percent, and a half is rounded away from zero.
 - A record has to spell needs and people exactly. It's refused if it gives `times` for a bill, or
   has someone send money to themselves.
