@@ -30,6 +30,7 @@ pub data Record {
   paid: List<Paid> = [],
   done: List<Done> = [],
   sent: List<Sent> = [],
+  repay: Amount = 0,  // The most that each sibling who is behind repays in cash.
 }
 
 pub Record is Json

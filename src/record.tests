@@ -23,6 +23,9 @@ test "a number that's out of range, or a missing or unknown field, is refused wi
     (`"times": 3`, `"amount": 3`, "done[0].amount"),
     ("300", "-300", "sent[0].amount"),
     (`"sent"`, `"sends"`, "sends"),
+    (`"sent"`, `"repay": -1, "sent"`, "repay"),
+    (`"sent"`, `"repay": 0.001, "sent"`, "repay"),
+    (`"sent"`, `"repay": 1000000000.01, "sent"`, "repay"),
   )
 
   _ = read(march_record.replace(good, bad)) catch e {

@@ -3,15 +3,17 @@ import ./carry
 import ./household { Household, Money }
 import ./outcome { Outcome }
 import ./record { Mistake, Record }
+import ./repay { Standing }
 import ./settle { Debt, Payment }
 import ./shares { Share, Shares }
 
 pub data Statement {
   coverage: List<Outcome>,  // A row for each essential need, and then for each optional one.
   parent_cash: Money,
-  shares: List<Share>,       // One for each sibling, in the household's order.
-  payments: List<Payment>,   // These allow for what was already paid and sent.
-  carried_out: List<Money>,  // Each sibling's `carried` for next month, in the household's order.
+  shares: List<Share>,        // One for each sibling, in the household's order.
+  payments: List<Payment>,    // These allow for what was already paid and sent.
+  repayments: List<Payment>,  // These are made on top of `payments`, and pay no bill.
+  carried_out: List<Money>,   // Each sibling's `carried` for next month, in the household's order.
 }
 
 pub fn Statement.uncovered(self) -> List<Outcome> {
@@ -61,9 +63,19 @@ pub fn close(family: Household, actual: Record) -> Statement {
     every payment in result.payments { payment.amount > 0 }
   }
 
-  // The amounts carried to next month add up to zero, and each is measured from a fair part.
+  // Before any repayment, each amount to carry is measured from a fair part.
+  claim if succeeds { carry.is_fair(result.shares, carry.forward(result.shares)) }
+
+  // Each moves by exactly what that sibling repays or is repaid, and they still add up to zero.
+  claim if succeeds {
+    result.carried_out.size == result.shares.size and every at in 0..result.shares.size {
+      result.carried_out[at].units
+        == carry.forward(result.shares)[at].units
+          + settle.net_sent(result.repayments, result.shares[at].name)
+    }
+  }
+
   claim if succeeds { result.carried_out.sum(amount => amount.units) == 0 }
-  claim if succeeds { carry.is_fair(result.shares, result.carried_out) }
 
   family.check()
   actual.check_entries(family)
@@ -74,14 +86,24 @@ pub fn close(family: Household, actual: Record) -> Statement {
 
   divided = shares.divide(family, spent, hours)
   payments = settle_up(family.parent.name, actual, divided)
-  carried_out = carry.forward(divided.siblings)
+  repaid = repay.in_cash(standings(family, divided.siblings), actual.repay)
   Statement {
     coverage: rows,
     parent_cash: divided.parent,
     shares: divided.siblings,
     payments,
-    carried_out,
+    repayments: repaid.payments,
+    carried_out: repaid.carried,
   }
+}
+
+fn standings(family: Household, siblings: [Share]) -> List<Standing> {
+  ahead = carry.forward(siblings)
+  List.filled_by(siblings.size, at => Standing {
+    name: siblings[at].name,
+    ahead: ahead[at],
+    money_left: family.siblings[at].money - siblings[at].cash,
+  })
 }
 
 fn settle_up(parent: Text, actual: Record, divided: Shares) -> List<Payment> {

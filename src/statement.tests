@@ -1,7 +1,7 @@
-import ./household { Hours, Need, Task }
+import ./household { Amount, Hours, Need, Task, Times }
 import ./outcome { Spending }
 import ./record { Done, Paid, Sent }
-import ./samples { bill, carrying, march, march_record, task }
+import ./samples { bill, carrying, march, march_record, sibling, task }
 
 fn recorded(paid: List<Paid> = [], done: List<Done> = [], sent: List<Sent> = []) -> Record {
   Record { month: march().month, paid, done, sent }
@@ -126,4 +126,101 @@ test "an entry for no occasions still counts its money or hours" {
 
   expect closed.cash() == [15, 0, 0] and closed.hours() == [0, 2]
   expect closed.coverage[2].uncovered == 4
+}
+
+// Ann, Ben and Cy each offer 400.00 and 30 hours.
+fn three_siblings(parent_money: Amount = 1000) -> Household {
+  people = [sibling("Ann", 400, 30), sibling("Ben", 400, 30), sibling("Cy", 400, 30)]
+  needs = [bill("Rent", 900), task("Visits", 1, 30)]
+  Household { ..samples.family(people, needs, parent_money: parent_money), month: march().month }
+}
+
+// Mom paid the rent, and Ben made the visits that Ann didn't.
+fn visits(by_ann: Times, limit: Amount) -> Record {
+  Record {
+    month: march().month,
+    paid: [Paid { need: "Rent", by: "Mom", amount: 900 }],
+    done: [
+      Done { need: "Visits", by: "Ann", times: by_ann },
+      Done { need: "Visits", by: "Ben", times: 30 - by_ann },
+    ],
+    repay: limit,
+  }
+}
+
+fn Statement.repaying(self) -> List<Text> {
+  @repayments.map(payment => "{payment.from} repays {payment.to} {payment.amount}")
+}
+
+test "a sibling who is behind repays it all, if the record allows that much" {
+  unpaid = close(three_siblings(), visits(18, limit: 0))
+  expect unpaid.repayments.is_empty() and unpaid.carried_out == [160, 40, -200]
+
+  closed = close(three_siblings(), visits(18, limit: 1000))
+  expect closed.repaying() == ["Cy repays Ann 160.00", "Cy repays Ben 40.00"]
+  expect closed.carried_out == [0, 0, 0] and closed.payments.is_empty()
+}
+
+test "a part is shared by how far ahead each sibling is" {
+  closed = close(three_siblings(), visits(18, limit: 100))
+  expect closed.repaying() == ["Cy repays Ann 80.00", "Cy repays Ben 20.00"]
+  expect closed.carried_out == [80, 20, -100]
+}
+
+test "a repayment's odd cent goes to whoever is listed first" {
+  closed = close(three_siblings(), visits(15, limit: 100.01))
+  expect closed.repaying() == ["Cy repays Ann 50.01", "Cy repays Ben 50.00"]
+  expect closed.carried_out == [49.99, 50, -99.99]
+}
+
+test "each sibling who is behind repays up to the limit" {
+  closed = close(three_siblings(), visits(30, limit: 150))
+  expect closed.repaying() == ["Ben repays Ann 150.00", "Cy repays Ann 150.00"]
+  expect closed.carried_out == [100, -50, -50]
+}
+
+test "what was carried in is repaid too" {
+  closed = close(carrying(three_siblings(), [-300, 0, 300]), visits(18, limit: 1000))
+  expect closed.repaying() == ["Ann repays Ben 40.00", "Ann repays Cy 100.00"]
+  expect closed.carried_out == [0, 0, 0]
+}
+
+test "repayments come on top of the settling payments" {
+  closed = close(three_siblings(parent_money: 840), visits(18, limit: 1000))
+  expect closed.cash() == [840, 0, 0, 60] and closed.settling() == ["Cy pays Mom 60.00"]
+  expect closed.repaying() == ["Cy repays Ann 140.00", "Cy repays Ben 20.00"]
+  expect closed.carried_out == [0, 0, 0]
+}
+
+test "nothing is repaid if the bills have evened things out" {
+  closed = close(three_siblings(parent_money: 300), visits(18, limit: 1000))
+  expect closed.cash() == [300, 40, 160, 400]
+  expect closed.repayments.is_empty() and closed.carried_out == [0, 0, 0]
+}
+
+test "a contribution and repayments together stay within the money that was offered" {
+  // Cy is 560.00 behind after contributing 60.00, and has 340.00 left.
+  home = carrying(three_siblings(parent_money: 840), [400, 0, -400])
+  closed = close(home, visits(18, limit: 1000))
+  expect closed.cash() == [840, 0, 0, 60]
+  expect closed.repaying() == ["Cy repays Ann 327.86", "Cy repays Ben 12.14"]
+  expect closed.carried_out == [212.14, 7.86, -220]
+
+  // Money that Cy advanced comes back in the settling payments, so it uses none of the offer.
+  advanced = Record { ..visits(18, 1000), paid: [Paid { need: "Rent", by: "Cy", amount: 900 }] }
+  expect close(home, advanced).repayments == closed.repayments
+}
+
+test "someone who offered no money repays nothing, but can be repaid" {
+  var home = three_siblings()
+  home.siblings = [sibling("Ann", 0, 0), sibling("Ben", 400, 10), sibling("Cy", 0, 30)]
+  closed = close(home, visits(30, limit: 1000))
+  expect closed.repaying() == ["Ben repays Ann 300.00"] and closed.carried_out == [300, 0, -300]
+}
+
+test "repaying changes nothing else in a statement" (by_ann: u8, parent_money: u16, cents: u16) {
+  home = three_siblings(Money.units(Int(parent_money) * 2))
+  unpaid = close(home, visits(Int(by_ann) % 31, limit: 0))
+  closed = close(home, visits(Int(by_ann) % 31, limit: Money.units(cents)))
+  expect Statement { ..closed, repayments: [], carried_out: unpaid.carried_out } == unpaid
 }
