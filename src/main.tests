@@ -250,3 +250,93 @@ test "a damaged record is closed or refused, and never panics" (position: u16, b
   closed = statement.close(family, actual) catch _ { return }
   expect report.statement_text(family, closed).starts_with("Closing statement for ")
 }
+
+const three_siblings = """
+  \{"month": "2027-03", "hour_value": 20, "parent": \{"name": "Mom", "money": 1000},
+   "siblings": [\{"name": "Ann", "money": 400, "hours": 30},
+                \{"name": "Ben", "money": 400, "hours": 30},
+                \{"name": "Cy", "money": 400, "hours": 30}],
+   "essential": [\{"type": "bill", "name": "Rent", "amount": 900},
+                 \{"type": "task", "name": "Visits", "hours": 1, "times": 30}]}
+  """
+
+const visits = """
+  \{"month": "2027-03", "paid": [\{"need": "Rent", "by": "Mom", "amount": 900}],
+   "done": [\{"need": "Visits", "by": "Ann", "times": 18},
+            \{"need": "Visits", "by": "Ben", "times": 12}]}
+  """
+
+// Closes the three siblings' month, with `repay` in the record unless it's none.
+fn close_repaying(
+  repay: Str?,
+  family: Str = three_siblings,
+  actual: Str = visits,
+) -> CommandResult {
+  field = if repay is some(amount) { `"repay": ` + amount + ", " } else { "" }
+  scenarios.write_file("record", actual.replace(`"done"`, field + `"done"`))
+  run_command("- --close record", input: family)
+}
+
+test "repayments are printed just before what's carried, and the rest stays as it was"
+    with scenarios {
+  with_tool(() => {
+    unpaid = close_repaying(none)
+    (above, carried) = unpaid.stdout.cut_text("Carried to next month\n")
+    expect unpaid.exit_code == 0 and carried == "  Ann   160.00\n  Ben    40.00\n  Cy   -200.00\n"
+    expect above.contains("Settling payments\n  none\n") and not above.contains("Repayments")
+    expect close_repaying("0") == unpaid
+
+    ending = """
+      Repayments
+        Cy repays Ann  160.00
+        Cy repays Ben   40.00
+
+      Carried to next month
+        Ann  0.00
+        Ben  0.00
+        Cy   0.00
+
+      """
+
+    expect close_repaying("1000") == CommandResult { stdout: above + ending }
+  })
+}
+
+test "a repayment isn't counted as money spent" with scenarios {
+  with_tool(() => {
+    family = three_siblings.replace("1000", "840")
+    unspent = "Money offered and not spent: 1,140.00\n\n"
+    expect close_repaying(none, family).stdout.contains(unspent + "Carried to next month\n")
+    expect close_repaying("1000", family).stdout
+      .contains(unspent + "Repayments\n  Cy repays Ann  140.00\n  Cy repays Ben   20.00\n\n")
+  })
+}
+
+test "there's no section for repayments if nothing is repaid" with scenarios {
+  with_tool(() => {
+    family = three_siblings.replace("1000", "300")
+    ran = close_repaying("1000", family)
+    expect ran == close_repaying(none, family) and not ran.stdout.contains("Repayments")
+    expect ran.stdout.ends_with("Carried to next month\n  Ann  0.00\n  Ben  0.00\n  Cy   0.00\n")
+  })
+}
+
+test "a repay that isn't an amount is refused by name" with scenarios {
+  with_tool(() => {
+    expect close_repaying(each("-1", "1000000000.01"))
+      == refusal(`the record: "repay": must be 0 to 1000000000`)
+    expect close_repaying("0.001")
+      == refusal(`the record: "repay": must have at most 2 digits after the point`)
+    expect close_repaying("1000000000") == close_repaying("1000")
+  })
+}
+
+test "a name can't send control characters through a repayment" with scenarios {
+  with_tool(() => {
+    name = each("Ann", "Cy")
+    hostile = `X\u001b[2J\n`
+    ran = close_repaying("5", three_siblings.replace(name, hostile), visits.replace(name, hostile))
+    expect ran.exit_code == 0 and not ran.stdout.has(0x1b)
+    expect ran.stdout.lines().size == close_repaying("5").stdout.lines().size
+  })
+}

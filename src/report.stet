@@ -24,16 +24,17 @@ pub fn text(family: Household, made: Plan) -> Text {
 
 pub fn statement_text(family: Household, closed: Statement) -> Text {
   spent = closed.coverage.sum(row => row.cost())
-  sections = [
+  var sections: List<Text> = [
     title("Closing statement", family),
     section("Covered needs", recorded(family, closed, spent), covered_columns),
     share_table(family, closed.parent_cash, closed.shares),
     payments(closed.payments),
     section("Uncovered needs", unrecorded(family, closed), []),
     unspent(family, spent),
-    carried_out(closed),
   ]
 
+  if not closed.repayments.is_empty() { sections.push(repayments(closed.repayments)) }
+  sections.push(carried_out(closed))
   sections.join("\n")
 }
 
@@ -139,6 +140,12 @@ fn share_table(family: Household, parent_cash: Money, siblings: [Share]) -> Text
 fn payments(due: [Payment]) -> Text {
   rows: List<Row> = due.map(payment => ["{payment.from} pays {payment.to}", money(payment.amount)])
   section("Settling payments", rows, [:left, :right])
+}
+
+fn repayments(due: [Payment]) -> Text {
+  rows: List<Row> =
+    due.map(payment => ["{payment.from} repays {payment.to}", money(payment.amount)])
+  section("Repayments", rows, [:left, :right])
 }
 
 fn uncovered(family: Household, made: Plan) -> List<Row> {
