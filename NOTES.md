@@ -60,7 +60,8 @@
 - Each person's money limit, the parent's too, is on what they're out of pocket after settling.
   Bills that the family charges to their account may come to more until then.
 - Each occasion of a task is its own trip, and is done whole by one person. No dates are chosen.
-- If siblings are equally due an odd cent, it goes to the one who is listed first.
+- If siblings are equally due an odd cent, it goes to the one who is listed first. Loads are
+  compared in steps of one part in 2^47, so two that fall in the same step count as equal.
 - Two people can't have the same name, even in different case. `paid_by` and `only` have to spell a
   name exactly, and an unknown field is refused.
 - A sibling who offers nothing has no load and no fair part. They keep what they carried in, plus

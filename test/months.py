@@ -9,10 +9,11 @@ import subprocess
 import tempfile
 from collections import Counter
 from fractions import Fraction
-from math import floor
+from math import ceil, floor
 
 most_money = 100_000_000_000
 most_hours = 74_400
+load_step = Fraction(1, 2**47)
 scaled = {"money", "amount", "hours", "travel_hours", "hour_value", "carried"}
 
 
@@ -41,20 +42,24 @@ def rows_of(section):
     return [re.split(r"  +", line.strip()) for line in section.splitlines()[1:] if line != "  none"]
 
 
-# Each cent goes to whoever it leaves with the lightest load, or to the first of them. A stake is
-# (limit, credit, capacity). The bisection only skips the cents whose place is beyond doubt.
+# Each cent goes to whoever it leaves with the lightest load, in whole steps, or to the first of
+# them. A stake is (limit, credit, capacity). The bisection only skips the cents whose place is
+# beyond doubt.
 def split(total, stakes):
     def paid_at(load):
         return [min(max(floor(load * size) - credit, 0), limit) for limit, credit, size in stakes]
+
+    def steps_after_cent(i):
+        return ceil(Fraction(paid[i] + 1 + stakes[i][1], stakes[i][2]) / load_step)
 
     low, high = Fraction(-(2**60)), Fraction(2**60)
     for _ in range(110):
         middle = (low + high) / 2
         low, high = (middle, high) if sum(paid_at(middle)) <= total else (low, middle)
-    paid = paid_at(low)
+    paid = paid_at(floor(low / load_step) * load_step)
     while sum(paid) < total:
         able = [i for i, (limit, _, _) in enumerate(stakes) if paid[i] < limit]
-        paid[min(able, key=lambda i: Fraction(paid[i] + 1 + stakes[i][1], stakes[i][2]))] += 1
+        paid[min(able, key=steps_after_cent)] += 1
     return paid
 
 
