@@ -14,7 +14,8 @@ from math import ceil, floor
 most_money = 100_000_000_000
 most_hours = 74_400
 load_step = Fraction(1, 2**47)
-scaled = {"money", "amount", "hours", "travel_hours", "hour_value", "carried"}
+scaled = {"money", "amount", "hours", "travel_hours", "hour_value", "carried", "repay"}
+seen = Counter()
 
 
 def as_json(value, key=None):
@@ -63,6 +64,25 @@ def split(total, stakes):
     return paid
 
 
+# Checks the printed repayments, and returns how far ahead each sibling is after them.
+def check_repayments(rows, siblings, cash, ahead, limit):
+    due = [min(max(-lead, 0), limit, s["money"] - c) for s, c, lead in zip(siblings, cash, ahead)]
+    received = split(sum(due), [(max(lead, 0), 0, max(lead, 0)) for lead in ahead])
+    places = {sibling["name"]: at for at, sibling in enumerate(siblings)}
+    pairs = [tuple(places[name] for name in who.split(" repays ")) for who, _ in rows]
+    assert pairs == sorted(set(pairs)), rows
+    sent, got = [0] * len(siblings), [0] * len(siblings)
+    for (payer, payee), (_, amount) in zip(pairs, rows):
+        assert number(amount) > 0, rows
+        sent[payer] += number(amount)
+        got[payee] += number(amount)
+    assert (sent, got) == (due, received), (rows, due, received)
+
+    seen["repaid"] += any(due)
+    seen["stopped by an offer"] += any(d < min(-lead, limit) for d, lead in zip(due, ahead))
+    return [lead + out - back for lead, out, back in zip(ahead, due, received)]
+
+
 # Returns what each sibling carries out, or none if the record has to be refused.
 def check(family, record):
     parent, siblings = family["parent"], family["siblings"]
@@ -92,6 +112,10 @@ def check(family, record):
     assert ran.returncode == any(missing[need["name"]] for need in family["essential"]), ran
 
     sections = ran.stdout.split("\n\n")
+    repayments = []
+    if sections[-2].startswith("Repayments\n"):
+        repayments = rows_of(sections.pop(-2))
+        assert repayments
     covered, shares, payments, uncovered, _, carried = map(rows_of, sections[1:])
     assert number(sections[5].split()[-1]) == funds - spent
     assert {row[0] for row in uncovered} == {name for name in needs if missing[name]}
@@ -131,7 +155,8 @@ def check(family, record):
     total = sum(burdens)
     unlimited = [(total if size else 0, 0, size) for size in sizes]
     fair = split(total, unlimited) if any(sizes) else burdens
-    carried_out = [s["carried"] + burden - part for s, burden, part in zip(siblings, burdens, fair)]
+    ahead = [s["carried"] + burden - part for s, burden, part in zip(siblings, burdens, fair)]
+    carried_out = check_repayments(repayments, siblings, cash, ahead, record.get("repay", 0))
     assert [number(row[1]) for row in carried] == carried_out and sum(carried_out) == 0
     return carried_out
 
@@ -189,13 +214,15 @@ def make_month(rng, names, most, need_count):
 
 
 # Returns how many of the months had a statement. Each one's amounts are carried into the next.
-def close_months(seed, sibling_count, need_count, month_count):
+def close_months(seed, sibling_count, need_count, month_count, repaying=False):
     rng = random.Random(seed)
     names = [f"S{i}" for i in range(sibling_count)]
     most = rng.choice([10, 100_000, 100_000, most_money])
     carried, closed = [0] * sibling_count, 0
     for _ in range(month_count):
         family, record = make_month(rng, names, most, need_count)
+        if repaying:
+            record["repay"] = draw(rng, most)
         for sibling, amount in zip(family["siblings"], carried):
             sibling["carried"] = amount
         carried_out = check(family, record)
@@ -209,3 +236,11 @@ closed = sum(close_months(seed, seed % 5, need_count=5, month_count=6) for seed 
 assert 600 < closed < 850, closed  # Of 900, so that refusals are tried too.
 
 assert close_months(1, sibling_count=100, need_count=50_000, month_count=1) == 1
+
+for seed in range(100):
+    close_months(seed, 2 + seed % 5, need_count=5, month_count=6, repaying=True)
+assert seen["repaid"] > 200 and seen["stopped by an offer"] > 100, seen
+
+seen.clear()
+close_months(1, sibling_count=2000, need_count=20, month_count=3, repaying=True)
+assert seen["repaid"], seen
