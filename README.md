@@ -51,7 +51,7 @@ plans, and in 11 of 25 with amounts carried. It missed none with six siblings an
 
 That prints the closing statement in [examples/march.txt](examples/march.txt), with the same exit
 codes as a plan. The [record](examples/march-record.json) says what really happened. It has the
-household's `month`, and up to three lists:
+household's `month`, an optional [`repay`](#repaying-in-cash), and up to three lists:
 
 | List | Each entry |
 |-|-|
@@ -70,13 +70,28 @@ sibling has over 744 hours, or if more was paid than the whole family offered.
 
 ### Carrying forward
 The statement ends with an amount for each sibling: what they carried in, plus their burden, less
-their fair part. Fair parts divide the siblings' total burden by the value of all that each offered.
-If those offers are worth nothing, everyone carries out what they carried in.
+their fair part, and then moved toward zero by any repayments. Fair parts divide the siblings' total
+burden by the value of all that each offered. If those offers are worth nothing, everyone carries
+out what they carried in.
 
 Copy each amount, without its commas, into next month's household as that sibling's `carried`. It's
 positive for someone who is ahead and negative for someone who is behind, up to 1,000,000,000 either
 way, and the amounts have to add up to zero. Whoever is behind then gets more of the cash and tasks,
-within their offer. The amount itself is never paid out.
+within their offer. The amount itself is paid out only if a record asks for that.
+
+### Repaying in cash
+Give the record an amount such as `"repay": 150`, which is 0 by default. Each sibling who is behind
+then repays as much of that as they can, up to `repay` each. They never go past the money that they
+offered, counting what they contribute this month. The siblings who are ahead share the total in
+proportion to how far ahead each is, and the parent takes no part.
+
+    Repayments
+      Ben repays Ann  150.00
+      Cy repays Ann   150.00
+
+This section comes just before "Carried to next month", which shows what's left. If nothing is
+repaid, it's left out. Repayments are made on top of the settling payments, and change nothing else
+in the statement. Don't list one under `sent`, or the settling payments will give it back.
 
 ## As a library
 In your own project, run `stet add DIR family/parent_care`, where DIR is this folder.
@@ -94,7 +109,7 @@ pub fn carried(household: [u8], record: [u8]) -> List<parent_care.Money> {
 ```
 You can also build a `Household` or a `Record` directly. A `Plan` has `coverage`, `parent_cash`,
 `shares`, `payments` and `uncovered()`, and `parent_care.text` writes it out. A `Statement` has
-those and `carried_out`, and `parent_care.statement_text` writes it out.
+those, `repayments` and `carried_out`, and `parent_care.statement_text` writes it out.
 [parent_care.stet](parent_care.stet) lists all that you can use.
 
 ## What's proved

@@ -95,6 +95,10 @@ test "a record can be built directly, and each part of its statement can be read
   expect closed.uncovered().map(row => row.uncovered) == [1, 1]
   expect closed.carried_out == [-46.16, 46.16]
 
+  repaid = parent_care.close_month(family, Record { ..actual, repay: 40 })
+  expect repaid.repayments == [Payment { from: "Ann", to: "Ben", amount: 40 }]
+  expect repaid.carried_out == [-6.16, 6.16] and closed.repayments.is_empty()
+
   dear = Record { ..actual, paid: [Paid { need: "Roof", by: "Mom", amount: 900 }] }
   expect parent_care.close_month(family, dear) fails RecordMistake.overspent(770)
 }
