@@ -18,12 +18,55 @@ pub data Repaid {
 // Everyone who is behind repays what they can, up to `limit` each.
 pub fn in_cash(standings: [Standing], limit: Amount) -> Repaid {
   require standings.sum(standing => standing.ahead.units) == 0
+  claim result.carried.size == standings.size
+  claim result.carried.sum(amount => amount.units) == 0
+  claim every at in 0..standings.size {
+    result.carried[at].units
+      == standings[at].ahead.units + settle.net_sent(result.payments, standings[at].name)
+  }
+
+  claim every at in 0..standings.size {
+    is_repaid(standings[at].ahead, result.carried[at], limit.units, standings[at].money_left.units)
+  }
+
+  claim every i in 0..standings.size {
+    every j in 0..standings.size {
+      is_in_proportion(standings[i].ahead, result.carried[i], standings[j].ahead, result.carried[j])
+    }
+  }
+
+  claim every payment in result.payments {
+    payment.amount > 0
+      and standings.any(standing => standing.name == payment.from and standing.ahead < 0)
+      and standings.any(standing => standing.name == payment.to and standing.ahead > 0)
+  }
 
   debts = debts_for(standings, limit)
   Repaid {
     payments: in_order(settle.payments_for(debts), standings),
     carried: List.filled_by(standings.size, at => standings[at].ahead + debts[at].owes),
   }
+}
+
+// Whether someone who was behind has repaid all that they could, or someone who wasn't has moved
+// toward zero and not past it.
+pub spec fn is_repaid(before: Money, after: Money, limit: Int, money_left: Int) -> Bool {
+  if before >= 0 { return 0 <= after <= before }
+  after.units - before.units == min(-before.units, min(limit, money_left))
+}
+
+// Whether the first of two siblings who were ahead got no more than their part, give or take a cent
+// each.
+pub spec fn is_in_proportion(
+  before: Money,
+  after: Money,
+  other: Money,
+  other_after: Money,
+) -> Bool {
+  before <= 0
+    or other <= 0
+    or (before.units - after.units - 1) * other.units
+      <= (other.units - other_after.units + 1) * before.units
 }
 
 // What each sibling repays, or is repaid if it's negative.

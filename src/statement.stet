@@ -77,6 +77,53 @@ pub fn close(family: Household, actual: Record) -> Statement {
 
   claim if succeeds { result.carried_out.sum(amount => amount.units) == 0 }
 
+  // Whoever is behind repays all that they can, and nobody's amount goes past zero.
+  claim if succeeds {
+    every at in 0..family.siblings.size {
+      repay.is_repaid(
+        carry.forward(result.shares)[at],
+        result.carried_out[at],
+        actual.repay.units,
+        family.siblings[at].money.units - result.shares[at].cash.units,
+      )
+    }
+  }
+
+  claim if succeeds {
+    every i in 0..result.shares.size {
+      every j in 0..result.shares.size {
+        repay.is_in_proportion(
+          carry.forward(result.shares)[i],
+          result.carried_out[i],
+          carry.forward(result.shares)[j],
+          result.carried_out[j],
+        )
+      }
+    }
+  }
+
+  // Each repayment goes straight from a sibling who is behind to one who is ahead.
+  claim if succeeds {
+    every payment in result.repayments {
+      payment.amount > 0
+        and (any at in 0..result.shares.size {
+          result.shares[at].name == payment.from and carry.forward(result.shares)[at] < 0
+        })
+        and (any at in 0..result.shares.size {
+          result.shares[at].name == payment.to and carry.forward(result.shares)[at] > 0
+        })
+    }
+  }
+
+  // With every payment and repayment made, no sibling is out of pocket by more than they offered.
+  claim if succeeds {
+    every sibling in family.siblings {
+      out_of_pocket(sibling.name, actual, result.payments)
+          + settle.net_sent(result.repayments, sibling.name)
+        <= sibling.money.units
+    }
+  }
+
   family.check()
   actual.check_entries(family)
   rows = outcome.rows_of(actual, family)
