@@ -41,6 +41,11 @@ pub fn in_cash(standings: [Standing], limit: Amount) -> Repaid {
       and standings.any(standing => standing.name == payment.to and standing.ahead > 0)
   }
 
+  // Matching people up takes quadratic time, even if nobody owes anything.
+  if limit == 0 {
+    return Repaid { payments: [], carried: standings.map(standing => standing.ahead) }
+  }
+
   debts = debts_for(standings, limit)
   Repaid {
     payments: in_order(settle.payments_for(debts), standings),
