@@ -138,9 +138,16 @@ statement:
   recorded than its `times`.
 - After the settling payments, and what was already paid and sent, everyone is out of pocket by
   exactly their contribution. Each payment is above zero, and nobody both sends and receives one.
-- The amounts carried to next month add up to zero. Each is what was carried in, plus the burden,
-  less a fair part, and any two fair parts are in proportion to the offers, give or take a cent
-  each. If the offers are worth nothing, each is what was carried in.
+- The amounts carried to next month add up to zero. Before repayments, each is what was carried in,
+  plus the burden, less a fair part, and any two fair parts are in proportion to the offers, give or
+  take a cent each. If the offers are worth nothing, each is what was carried in.
+- Each amount then moves toward zero by exactly what that sibling repays or is repaid, and never
+  past it. Each repayment is above zero, and goes from a sibling who is behind to one who is ahead.
+- A sibling who is behind repays the least of how far behind they are, `repay`, and the money that
+  they have left. Any two who are ahead are repaid in proportion, give or take a cent each.
+- With the settling payments and repayments all made, no sibling is out of pocket by more than they
+  offered.
+- `repay` doesn't change the needs that are covered, the shares or the settling payments.
 
 Once the command has printed a plan or a statement, its exit code is 0 if every essential need is
 covered, and 1 if not, whatever the reason. It multiplies the search's effort by `--effort`.
@@ -173,8 +180,8 @@ only tested.
   their offer. On small families, about 99 plans in 100 come close to the best balance.
 - That what's carried doesn't change which needs are covered, unless the search gave up, and that on
   small families it leaves no hours or money that could be saved for free.
-- Who gets an odd cent, and a statement's list of who did and who paid what for each need. Printed
-  statements are compared with a model, over runs of several months.
+- Who gets an odd cent, the order of the repayments, and a statement's list of who did and who paid
+  what for each need. Printed statements are compared with a model, over runs of several months.
 - That a higher `--effort` finds more, and that another project can add the library and call it.
 - Reading the JSON, the printed plan and statement, and the messages and exit code for bad input or
   failed output.

@@ -144,6 +144,18 @@ pub fn close(family: Household, actual: Record) -> Statement {
   }
 }
 
+// Repayments pay no bill, so `repay` changes nothing but them and what's carried out.
+pub proof fn repaying_leaves_the_rest(family: Household, actual: Record) {
+  claim if close(family, actual) returns repaid {
+    if close(family, Record { ..actual, repay: 0 }) returns unpaid {
+      repaid.parent_cash == unpaid.parent_cash
+        and repaid.shares == unpaid.shares
+        and repaid.payments == unpaid.payments
+        and repaid.coverage == unpaid.coverage
+    }
+  }
+}
+
 fn standings(family: Household, siblings: [Share]) -> List<Standing> {
   ahead = carry.forward(siblings)
   List.filled_by(siblings.size, at => Standing {
