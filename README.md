@@ -81,7 +81,7 @@ within their offer. The amount itself is paid out only if a record asks for that
 
 ### Repaying in cash
 Give the record an amount such as `"repay": 150`, which is 0 by default. Each sibling who is behind
-then repays as much of that as they can, up to `repay` each. They never go past the money that they
+then repays what they're behind by, up to `repay` each. They never go past the money that they
 offered, counting what they contribute this month. The siblings who are ahead share the total in
 proportion to how far ahead each is, and the parent takes no part.
 
