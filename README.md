@@ -113,15 +113,16 @@ those, `repayments` and `carried_out`, and `parent_care.statement_text` writes i
 [parent_care.stet](parent_care.stet) lists all that you can use.
 
 ## What's proved
-The planner refuses a household exactly when two people share a name, `paid_by` names someone
-outside the family, `only` names someone who isn't a sibling, or what's carried doesn't add up to
-zero. These hold for every plan that it returns, whatever is carried:
+Once its file is read, a household is refused exactly when two people share a name, `paid_by` names
+someone outside the family, `only` names someone who isn't a sibling, or what's carried doesn't add
+up to zero. These hold for every plan, whatever is carried:
 - Contributions equal the covered bills and hired help, to the cent, and the parent's go first.
 - Nobody, the parent included, contributes more money than they offered, or less than nothing. Until
   the payments are made, the bills that are charged to someone's account can come to more.
 - A sibling's time credit is the value of the tasks that they're given, with travel, to the nearest
   cent. Hired help earns nobody any time.
-- Nobody pays cash while a sibling who has money left has a lighter load, give or take a cent each.
+- No sibling contributes cash while another who has money left has a lighter load, give or take a
+  cent each.
 - After the settling payments, everyone is out of pocket by exactly their contribution.
 - Each payment is above zero, and goes from someone who owes to someone who is owed. Nobody both
   sends and receives, or sends more in all than they offered.
@@ -130,21 +131,25 @@ zero. These hold for every plan that it returns, whatever is carried:
 Once both files are read, closing a month is refused exactly when the household would be, or for a
 reason in "Closing a month", or for an entry that doesn't fit its form. These hold for every
 statement:
-- Contributions equal what was really paid, to the cent, and the parent's go first. Nobody
+- Contributions equal what the record lists as paid, to the cent, and the parent's go first. Nobody
   contributes more money than they offered, or less than nothing.
 - A sibling's time credit is the value of all their recorded hours, to the nearest cent, and cash is
   split as evenly as in a plan.
-- A need's occasions that aren't recorded as done or paid for are uncovered, and no task has more
-  recorded than its `times`.
+- Whatever isn't recorded as done or paid for is uncovered. A bill counts as paid if it has any
+  entry, even one for less than its amount.
+- No task is recorded more often than its `times`. An entry with `times` of 0 isn't counted, so it
+  can add hours to a visit that was hired, or money to one that a sibling made.
 - After the settling payments, and what was already paid and sent, everyone is out of pocket by
-  exactly their contribution. Each payment is above zero, and nobody both sends and receives one.
+  exactly their contribution. Each settling payment is above zero, and nobody both sends and
+  receives one.
 - The amounts carried to next month add up to zero. Before repayments, each is what was carried in,
   plus the burden, less a fair part, and any two fair parts are in proportion to the offers, give or
   take a cent each. If the offers are worth nothing, each is what was carried in.
 - Each amount then moves toward zero by exactly what that sibling repays or is repaid, and never
   past it. Each repayment is above zero, and goes from a sibling who is behind to one who is ahead.
-- A sibling who is behind repays the least of how far behind they are, `repay`, and the money that
-  they have left. Any two who are ahead are repaid in proportion, give or take a cent each.
+- A sibling who is behind repays all that they're behind by, but no more than `repay`, and no more
+  than the money that they offered less their contribution.
+- Any two who are ahead are repaid in proportion to how far ahead each is, give or take a cent each.
 - With the settling payments and repayments all made, no sibling is out of pocket by more than they
   offered.
 - `repay` doesn't change the needs that are covered, the shares or the settling payments.
@@ -164,7 +169,8 @@ stop the program. It's proved that no plan is returned unless:
 - No uncovered essential need would fit in the hours or money that are left, even with every
   optional need dropped.
 - Optional needs get no money while an essential need with a price is uncovered, and get nothing at
-  all if the plan says that the search gave up on an essential need.
+  all if the plan says that the search gave up on an essential need. That the held money isn't used
+  to hire out an essential task, to free hours for an optional one, is only tested.
 - Unless it's held back in one of those ways, no uncovered optional need would fit in what's left.
 
 "Would fit" means with the other tasks left where they are. Whether moving them would make room is
