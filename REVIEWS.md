@@ -75,3 +75,64 @@ is worth 20 throughout.
    to Ann, who offered 0, and she's out 900.00 until Ben pays her.
 8. **Should a month that cost more than was offered be closable?** One cent over, and there's no
    statement until someone's offer is raised, which also changes the fair parts.
+
+## 2027-01-09, second review, at f55db40
+One more bug, in when help is hired. The code hasn't changed, so the two above still stand. I saw no
+panic, no money that didn't add up, and no need wrongly said to have no room.
+
+### What I tried
+- Changing one thing and comparing the plans: the siblings' order in 8,000 everyday families, and
+  the parent's offer in 7,400. The order never changed which needs were covered.
+- 2,000 families for 12 months each, recording each plan as made and carrying the amounts forward,
+  with and without `repay`. Every statement had its plan's shares, payments and exit code.
+- 6,000 households built from a known arrangement, with no hour or cent to spare. All were covered
+  but one, where the plan said that the search gave up.
+- 1,200 tight households, with 60 small bills, tasks listed by the week, identical siblings or a
+  currency with large numbers. The slowest took 12 s, and 106 s with `--effort 10`.
+- By hand: odd numbers and months, nulls, misplaced fields and deep nesting in a household; folders,
+  links, pipes and swapped files; a full disk; and the library's largest effort.
+
+### Bug
+**When the parent offers a little more, cheap help can be dropped, and every sibling gives more.**
+```json
+{"month": "2027-03", "hour_value": 20, "parent": {"name": "Mom", "money": 1000},
+ "siblings": [
+  {"name": "Ann", "money": 1000, "hours": 60},
+  {"name": "Ben", "money": 1000, "hours": 60}],
+ "essential": [
+  {"type": "bill", "name": "Rent", "amount": 900},
+  {"type": "task", "name": "Dialysis", "hours": 5, "times": 12, "hire_price": 60}]}
+```
+- Right: all 12 are hired, since 60.00 saves time worth 100.00. Mom pays her 1,000.00, and each
+  sibling's burden is 310.00. If Mom offers only 900, the program does hire all 12, for burdens of
+  360.00, so her extra 100 shouldn't leave them above that. README.md says that the parent's money
+  is spent first. NOTES.md counts her load, but says that "the more money that's spare, the more
+  may be paid for help", and here it works the other way.
+- Seen: nothing is hired, and Mom's extra 100.00 is unspent. Ann and Ben each give 30 hours, for
+  burdens of 600.00. It's the same with `--effort 1000`, and if Mom offers 940 or 2,000. If she
+  offers 3,000, the burdens are still 500.00.
+- In 71 of 6,102 fully covered families where the parent offered money, every sibling's burden fell
+  when that offer was cut by 200.
+
+### For the owner to decide
+None of these is a bug, but each could hurt a family.
+1. **Should the siblings' order matter this much?** README.md says that it can matter. An hour is
+   worth 25, and Mom offers 1,200. Ann, Ben and Cy each offer 500 and 70 hours, and Cy travels 1.
+   The needs are Rent (800), Pills (0.25 hours, 40 times) and Weekend (48 hours, twice, 600 to
+   hire). Listed in that order, each has a burden of 350.00. Listed as Ann, Cy, Ben, nothing is
+   hired, and they have 250.00, 1,225.00 and 1,200.00. Reversing the order moved someone's load by
+   over 10 points in 128 of the 8,000 families.
+2. **Should there be a limit on travel, for a sibling who's behind?** An hour is worth 20. Ann is
+   1,000 ahead, and offers 20 hours. Ben is 1,000 behind, offers 500 and 40 hours, and travels 6.
+   Pills takes 0.25 hours, 20 times. Ben is sent six times, so he gives 37.5 hours to save Ann 1.5.
+   With nothing carried, Ann does it all.
+3. **Should money be held for an essential task that has no price, if hiring out another would make
+   room?** Ann offers 90 and 3 hours. Bath (2 hours, 100 to hire) and Doctor (3 hours) are
+   essential. Doctor is uncovered because "nobody who can do it has the hours", and 80.00 goes to
+   optional Cable. Nothing says that 10.00 more would cover Doctor.
+4. **Should a second `--close` be refused?** With `--close ben.json --close ann.json`, only the last
+   record is used, with no warning. If Ben's has just an optional bill that he paid, the statement
+   leaves his money out, lists the bill as not recorded, and exits with 0.
+5. **Should the library check that a plan belongs to the household that it's printed with?** Make
+   the plan for examples/march.json, and pass it to `text` with the two siblings swapped. It gives
+   Ann's three trips to Ben, and says that he pays "610.00 of 200.00".
