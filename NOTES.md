@@ -1,9 +1,7 @@
 # Notes
 
 ## Open questions for the owner
-- **May a repayment take a sibling past the money that they offered?** Here it may not, by rule 1.
-  "As much as they can" is their offer less their contribution, whatever `repay` is, and the rest is
-  carried. So someone who offered only hours never repays.
+None.
 
 ## Rules that must always hold
 1. Whatever is carried, nobody is asked for more money or more hours than they offered, and that
