@@ -55,6 +55,8 @@ fn turns_of(home: Household) -> List<List<Int>> {
   make(home).coverage.map(row => row.turns.map(times => Int(times)))
 }
 
+fn burdens_of(made: Plan) -> List<Money> { made.shares.map(share => share.burden()) }
+
 test "visits are shared by what each can spare" {
   expect turns_of(family([sibling("Ann", 0, 30), sibling("Ben", 0, 10)], [task("Visit", 1, 8)]))
     == [[6, 2]]
@@ -185,6 +187,18 @@ test "siblings who carry a little still share the visits, even where cash could 
 
   hour_value: Amount = each(20, 17.50, 17.33)
   expect turns_of(carrying(Household { ..home, hour_value }, [100, -100]))[1] == [4, 4]
+}
+
+test "carrying doesn't give less to the sibling who's behind and more to the one who's ahead" {
+  ann = sibling("Ann", 1000, 6, travel: 2)
+  ben = sibling("Ben", 0, 6)
+  needs = [task("Doctor", 2), task("Shopping", 1.5, 8, hire: 77)]
+  amount: Carried = each(0, 100, 300, 1000)
+
+  made = make(carrying(family([ben, ann], needs), [-amount, amount]))
+  expect made.coverage.map(row => (row.turns, row.paid)) == [([0, 1], 0), ([4, 0], 4)]
+  expect burdens_of(made) == [120, 388] and made.shares[1].cash == 308
+  expect burdens_of(make(carrying(family([ann, ben], needs), [amount, -amount]))) == [388, 120]
 }
 
 // With no effort, the search gives up on whatever doesn't fit at once. Ann is given both trips to
