@@ -606,3 +606,26 @@ test "whatever is carried, another hour or another 10.00 never lowers the strain
     }
   }
 }
+
+// Each sibling's burden and then the parent's cash, for these hours and this spending.
+fn burdens_for(given: Left, home: Household) -> List<Money> {
+  divided = shares.divide(home, given.money, given.hours)
+  divided.siblings.map(share => share.burden()) + [divided.parent]
+}
+
+// Whether some burden is lower in `one`, and none is higher.
+fn is_lighter(one: [Money], other: [Money]) -> Bool {
+  one != other and every at in 0..one.size { one[at] <= other[at] }
+}
+
+test "with amounts carried, a plan does as well as leaving the tasks where they'd be with none" {
+  var rng = random.new(12)
+  for _ in 0..4000 {
+    even = if rng.chance(0.8) { mixed_family(edit rng) } else { small_family(edit rng) }
+    home = with_random_carry(edit rng, even)
+    made = make(home)
+    usual = make(even)
+    expect strain_of(made, home) <= strain_of(usual, home)
+    expect not is_lighter(burdens_for(all_given(usual), home), burdens_for(all_given(made), home))
+  }
+}
