@@ -27,6 +27,9 @@ None.
    one who's ahead.
 10. Repayments come on top of the settling payments, and pay no bill. They change nothing in a
     statement but what's carried to next month.
+11. With amounts carried, a plan does at least as well as leaving the tasks where they'd be with
+    nothing carried, unless the search gave up on a need. Both are judged with the amounts carried,
+    by how light and even the loads are.
 
 ## Other rules
 - A plan pays a bill whole or not at all. To allow installments, list them as separate bills.

@@ -36,6 +36,8 @@ A bill or hired help is charged to the parent's account, unless its `paid_by` na
 3. Tasks are shifted among the siblings and hired help while that makes the loads lighter or more
    even. Then a search saves any hours or money that it can without asking more of anyone. This
    finds a good arrangement, which isn't always the best, and can depend on the siblings' order.
+   - With amounts carried, the tasks are also arranged as if nothing were, and the plan does at
+     least as well as leaving them there.
 
 Fitting tasks into hours is a hard search. Random families of up to four siblings and ten kinds of
 task nearly always get an exact answer in well under a second. When offers are tight, the search may
@@ -186,6 +188,8 @@ only tested.
   their offer. On small families, about 99 plans in 100 come close to the best balance.
 - That what's carried doesn't change which needs are covered, unless the search gave up, and that on
   small families it leaves no hours or money that could be saved for free.
+- On small families, that a plan with amounts carried does as well as leaving the tasks where they'd
+  be with none. It may not if the search gave up on a need.
 - Who gets an odd cent, the order of the repayments, and a statement's list of who did and who paid
   what for each need. Printed statements are compared with a model, over runs of several months.
 - That a higher `--effort` finds more, and that another project can add the library and call it.

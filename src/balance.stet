@@ -25,9 +25,28 @@ data Shift { job: Size, from: Size, to: Size, count: Size }
 
 type Balancer { family: read Household, rota: Rota, strain: F64, effort_left: Int }
 
-// Stops when no chain of shifts or trade lowers the strain, which isn't always the best of all
-// arrangements. Once the effort is spent, it only tries single shifts.
+// Finds a good arrangement, which isn't always the best. What's carried can lead the shifts to a
+// dead end, so the arrangement that the family would have with nothing carried is the one to beat.
 pub fn improve(take rota: Rota, family: Household, effort: Size) -> Rota {
+  steered = arrange(rota, family, effort)
+  if family.siblings.all(sibling => sibling.carried == 0) { return steered }
+
+  usual = arrange(rota, family.without_carried(), effort)
+  if is_as_good(steered, usual, family) { return steered }
+
+  from_usual = arrange(usual, family, effort)
+  if is_as_good(from_usual, usual, family) { from_usual } else { usual }
+}
+
+// Spreading the hours more evenly doesn't make up for heavier burdens here.
+fn is_as_good(one: Rota, other: Rota, family: Household) -> Bool {
+  strain(family, one.used) <= strain(family, other.used)
+    and strain(family, one.used, with_hours: false) <= strain(family, other.used, with_hours: false)
+}
+
+// Stops when no chain of shifts or trade lowers the strain. Once the effort is spent, it only tries
+// single shifts.
+fn arrange(take rota: Rota, family: Household, effort: Size) -> Rota {
   var state = Balancer { family, strain: strain(family, rota.used), rota, effort_left: effort }
 
   // Longer chains are far more numerous, so they wait until shorter ones have done what they can.
@@ -48,7 +67,7 @@ pub fn improve(take rota: Rota, family: Household, effort: Size) -> Rota {
 // The sum of each person's burden, weighted by their load. Of two plans that cost the same, the
 // more even one has less strain, and of two that are as even, the cheaper one has. `used` is a
 // Rota's.
-pub fn strain(family: Household, used: [Size]) -> F64 {
+pub fn strain(family: Household, used: [Size], with_hours: Bool = true) -> F64 {
   hours = used[..family.siblings.size].map(hundredths => Hours.units(hundredths))
   stakes = shares.stakes_for(family, hours)
   spent = used[family.siblings.size]
@@ -63,7 +82,9 @@ pub fn strain(family: Household, used: [Size]) -> F64 {
     total += strain_on(cents + stakes[at].credit - carried, stakes[at].capacity, carried, lift)
 
     // Where cash evens out the burdens either way, this small term spreads the hours as well.
-    total += weighted(used[at], family.siblings[at].hours.units) / 100.0
+    if with_hours {
+      total += weighted(used[at], family.siblings[at].hours.units) / 100.0
+    }
   }
 
   total

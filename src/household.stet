@@ -177,6 +177,10 @@ pub fn Household.needs(self) -> List<Need> { @essential + @optional }
 
 pub fn Household.without_optional(self) -> Household { Household { ..self, optional: [] } }
 
+pub fn Household.without_carried(self) -> Household {
+  Household { ..self, siblings: @siblings.map(sibling => Sibling { ..sibling, carried: 0 }) }
+}
+
 pub fn Need.name(self) -> Text {
   match self {
     :bill(bill) => bill.name
