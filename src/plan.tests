@@ -98,6 +98,45 @@ test "help isn't hired for convenience while a bill is unpaid" {
     == [[1], [0]]
 }
 
+// Each trip takes time that's worth 100.00.
+fn dialysis(parent_money: Amount, price: Amount = 60) -> Household {
+  family(
+    [sibling("Ann", 1000, 60), sibling("Ben", 1000, 60)],
+    [bill("Rent", 900), task("Dialysis", 5, 12, hire: price)],
+    parent_money: parent_money,
+  )
+}
+
+test "cheap help is hired however much the parent offers" {
+  offers: List<Amount> = [900, 940, 1000, 2000, 3000]
+  plans = offers.map(offer => make(dialysis(offer)))
+  expect plans.map(made => made.coverage[1].paid) == [12, 12, 12, 12, 12]
+  expect plans.map(made => burdens_of(made)) == [[360, 360], [340, 340], [310, 310], [0, 0], [0, 0]]
+  expect plans.map(made => made.parent_cash) == [900, 940, 1000, 1620, 1620]
+}
+
+test "the last of the parent's money goes toward cheap help, though it pays for only a part" {
+  expect burdens_of(make(dialysis(1400))) == [110, 110]
+}
+
+test "dear help isn't hired in the same way, and nor is cheap help while money is held" {
+  expect turns_of(dialysis(3000, price: 150))[1] == [6, 6]
+
+  var home = dialysis(1000)
+  home.essential.push(bill("Roof", 5000))
+  expect turns_of(home)[1] == [6, 6]
+}
+
+test "cheap help is hired in whatever order the siblings are listed" {
+  people = [sibling("Ann", 500, 70), sibling("Ben", 500, 70), sibling("Cy", 500, 70, travel: 1)]
+  order = each([0, 1, 2], [0, 2, 1], [1, 0, 2], [1, 2, 0], [2, 0, 1], [2, 1, 0])
+  needs = [bill("Rent", 800), task("Pills", 0.25, 40), task("Weekend", 48, 2, hire: 600)]
+  home = family(order.map(at => people[at]), needs, parent_money: 1200)
+  made = make(Household { ..home, hour_value: 25 })
+  expect made.coverage[2].paid == 2 and made.parent_cash == 1200
+  expect burdens_of(made) == [350, 350, 350]
+}
+
 test "two siblings trade tasks when neither has room to take one first" {
   call = Need.task(Task { name: "Call", hours: 3, remote: true })
   home = family([sibling("Far", 0, 4, travel: 2), sibling("Near", 0, 3)], [task("Shop", 2), call])
