@@ -85,6 +85,9 @@ pub fn make(family: Household, effort: Size = default_effort) -> Plan {
   claim if succeeds { priority.displaces_nothing(result.coverage[..cut], family) }
   claim if succeeds { priority.wastes_nothing(result.coverage, family) }
 
+  // No sibling gives time that the parent's unspent money could buy for less, unless it's held.
+  claim if succeeds { priority.hires_cheap_help(result.coverage, family) }
+
   // After the payments, everyone is out of pocket by exactly their contribution.
   claim if succeeds {
     out_of_pocket(family.parent.name, result.coverage, result.payments, family)

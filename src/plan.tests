@@ -668,3 +668,49 @@ test "with amounts carried, a plan does as well as leaving the tasks where they'
     expect not is_lighter(burdens_for(all_given(usual), home), burdens_for(all_given(made), home))
   }
 }
+
+fn is_cheap(need: Need, person: Sibling, home: Household) -> Bool {
+  price = need.price() else return false
+  hours = need.hours_for(person) else return false
+  price.units * 100 < hours.units * home.hour_value.units
+}
+
+// The claim covers help that the parent can pay for in full. Here the siblings may pay the rest.
+test "cheap help that would relieve the siblings is never passed over while the parent has money" {
+  var rng = random.new(10), hiring = 0
+  for _ in 0..3000 {
+    var home = mixed_family(edit rng)
+    home.parent.money = Money.units(rng.below(40_000))
+    if rng.chance(0.5) { home = with_random_carry(edit rng, home) }
+    made = make(home)
+    if made.coverage.any(row => row.need is :task(_) and row.paid > 0) { hiring += 1 }
+    if made.parent_cash == home.parent.money or model(home).held is not none { continue }
+
+    for row in made.coverage {
+      price = row.need.price() else continue
+      for at, person in home.siblings {
+        if row.turns[at] == 0 or not is_cheap(row.need, person, home) { continue }
+
+        var hired = all_given(made)
+        hired.hours[at] -= row.need.hours_for(person) else panic("they have a turn")
+        hired.money += price
+        if hired.money > home.funds() { continue }
+        expect not is_lighter(burdens_for(hired, home)[..home.siblings.size], burdens_of(made))
+      }
+    }
+  }
+
+  expect hiring > 1000
+}
+
+test "where all help is cheap, the siblings are no worse off if the parent offers more" {
+  var rng = random.new(11)
+  for _ in 0..3000 {
+    var home = Household { ..mixed_family(edit rng), hour_value: 41 }
+    home.parent.money = Money.units(rng.below(40_000))
+    made = make(home)
+    home.parent.money += Money.units(rng.below(20_000))
+    richer = make(home)
+    if made.uncovered().is_empty() { expect not is_lighter(burdens_of(made), burdens_of(richer)) }
+  }
+}

@@ -1,4 +1,5 @@
-// Checks on the finished rows that the essential needs came first, since the search isn't proved.
+// Checks on the finished rows that the essential needs came first, and that the parent's money came
+// before dearer time, since the search isn't proved.
 import ./coverage { Coverage, hundredths_for, is_able, price_in_cents, total_cost, total_hours }
 import ./household { Household, Money, Need, Sibling }
 
@@ -26,6 +27,22 @@ pub spec fn wastes_nothing(rows: [Coverage], family: Household) -> Bool {
   cut = min(family.essential.size, rows.size)
   has_given_up(rows[..cut]) or every row in rows[cut..] {
     row.uncovered == 0 or not would_fit(row.need, rows, family, not is_short_of_money(rows[..cut]))
+  }
+}
+
+// Whether, unless money is held, no sibling has an occasion that the parent's unspent money could
+// hire for less than that sibling's time is worth.
+pub spec fn hires_cheap_help(rows: [Coverage], family: Household) -> Bool {
+  unspent = family.parent.money.units - rows.sum(row => row.cents_billed())
+  is_short_of_money(rows[..min(family.essential.size, rows.size)])
+    or every row in rows { not could_hire_for_less(row, max(unspent, 0), family) }
+}
+
+spec fn could_hire_for_less(row: Coverage, cents: Int, family: Household) -> Bool {
+  price = price_in_cents(row.need) else return false
+  price <= cents and any at in 0..min(row.turns.size, family.siblings.size) {
+    row.turns[at] > 0
+      and price * 100 < hundredths_for(family.siblings[at], row.need) * family.hour_value.units
   }
 }
 
