@@ -29,7 +29,9 @@ None.
     statement but what's carried to next month.
 11. With amounts carried, a plan does at least as well as leaving the tasks where they'd be with
     nothing carried, unless the search gave up on a need. Both are judged with the amounts carried,
-    by how light and even the loads are.
+    by how light and even the loads are. Hiring more cheap help doesn't count as doing worse.
+12. Unless money is held, no sibling is given an occasion that the parent's unspent money could hire
+    for less than that sibling's time is worth, with travel.
 
 ## Other rules
 - A plan pays a bill whole or not at all. To allow installments, list them as separate bills.
@@ -56,8 +58,11 @@ None.
   another task would free them.
 - If the search gives up on an essential need, no optional need is covered at all.
 - A need that the search gave up on still gets any hours or money that later rearranging frees.
-- Whether to hire is decided by the loads, the parent's included. So the more money that's spare,
-  the more may be paid for help, even beyond the value of the time that it saves.
+- Help is cheap if it costs less than the time of the sibling who would do it, even by a fraction of
+  a cent. If the parent has money for only a part of an occasion, the siblings' loads alone decide
+  whether it's hired.
+- Whether to hire dear help is decided by the loads, the parent's included. So the more money that's
+  spare, the more may be paid for help, even beyond the value of the time that it saves.
 - Each person's money limit, the parent's too, is on what they're out of pocket after settling.
   Bills that the family charges to their account may come to more until then.
 - Each occasion of a task is its own trip, and is done whole by one person. No dates are chosen.

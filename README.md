@@ -36,6 +36,9 @@ A bill or hired help is charged to the parent's account, unless its `paid_by` na
 3. Tasks are shifted among the siblings and hired help while that makes the loads lighter or more
    even. Then a search saves any hours or money that it can without asking more of anyone. This
    finds a good arrangement, which isn't always the best, and can depend on the siblings' order.
+   - Help that costs less than the time that it saves, with travel, is never passed over to spare
+     the parent's money, unless that's held for an uncovered essential need. Dearer help is weighed
+     against the parent's load too.
    - With amounts carried, the tasks are also arranged as if nothing were, and the plan does at
      least as well as leaving them there.
 
@@ -174,6 +177,8 @@ stop the program. It's proved that no plan is returned unless:
   all if the plan says that the search gave up on an essential need. That the held money isn't used
   to hire out an essential task, to free hours for an optional one, is only tested.
 - Unless it's held back in one of those ways, no uncovered optional need would fit in what's left.
+- Unless an essential need with a price is uncovered, no sibling has an occasion that the parent's
+  unspent money could hire for less than that sibling's time is worth.
 
 "Would fit" means with the other tasks left where they are. Whether moving them would make room is
 only tested.
@@ -186,6 +191,8 @@ only tested.
   and that no hours or money could be saved without adding to someone's hours or to the spending.
 - Who does which task, and what's hired. The proofs would allow one sibling to do it all, within
   their offer. On small families, about 99 plans in 100 come close to the best balance.
+- On small families, that cheap help is also hired when the parent can pay only a part, if that
+  lowers a sibling's burden and raises no other's.
 - That what's carried doesn't change which needs are covered, unless the search gave up, and that on
   small families it leaves no hours or money that could be saved for free.
 - On small families, that a plan with amounts carried does as well as leaving the tasks where they'd

@@ -1,6 +1,7 @@
 // Shifts tasks among the siblings and hired help, to make the loads lighter and more even. It never
 // changes what's covered.
 import ./cash { Stake }
+import ./hiring
 import ./household { Household, Hours }
 import ./rota { Rota }
 import ./shares
@@ -23,7 +24,19 @@ const lift_divisor = 100.0
 // Some occasions of one job, going from one source to another.
 data Shift { job: Size, from: Size, to: Size, count: Size }
 
-type Balancer { family: read Household, rota: Rota, strain: F64, effort_left: Int }
+// What a round of shifts is for.
+type Aim =
+  | lighten_all      // Anything may move, and everyone's load counts.
+  | hire_cheap_help  // The parent's load is left out, so no dear help may be hired.
+  | keep_cheap_help  // It counts again, but can't be lightened by passing cheap help over.
+
+type Balancer {
+  family: read Household,
+  rota: Rota,
+  effort_left: Int,
+  aim: Aim = :lighten_all,
+  strain: F64 = 0.0,  // As the aim measures it.
+}
 
 // Finds a good arrangement, which isn't always the best. What's carried can lead the shifts to a
 // dead end, so the arrangement that the family would have with nothing carried is the one to beat.
@@ -35,7 +48,7 @@ pub fn improve(take rota: Rota, family: Household, effort: Size) -> Rota {
   if is_as_good(steered, usual, family) { return steered }
 
   from_usual = arrange(usual, family, effort)
-  if is_as_good(from_usual, usual, family) { from_usual } else { usual }
+  if is_as_good(from_usual, usual, family) { from_usual } else { finish(usual, family, effort) }
 }
 
 // Spreading the hours more evenly doesn't make up for heavier burdens here.
@@ -44,30 +57,81 @@ fn is_as_good(one: Rota, other: Rota, family: Household) -> Bool {
     and strain(family, one.used, with_hours: false) <= strain(family, other.used, with_hours: false)
 }
 
-// Stops when no chain of shifts or trade lowers the strain. Once the effort is spent, it only tries
-// single shifts.
 fn arrange(take rota: Rota, family: Household, effort: Size) -> Rota {
-  var state = Balancer { family, strain: strain(family, rota.used), rota, effort_left: effort }
-
-  // Longer chains are far more numerous, so they wait until shorter ones have done what they can.
-  var length = 1
-  while length <= longest_chain {
-    before = state.strain
-    var chain = List<Shift>()
-    for source in 0..state.rota.limits.size { state.try_chains(edit chain, source, length) }
-    if length == 2 { state.try_trades() }
-    length = if state.strain < before { 1 } else { length + 1 }
+  var state = Balancer { family, rota, effort_left: effort }
+  state.pursue(:lighten_all)
+  if hiring.is_passing_over(state.rota, family) {
+    state.pursue(:hire_cheap_help)
+    state.pursue(:keep_cheap_help)  // The siblings' lighter loads may no longer justify dear help.
   }
 
   // Some savings take many changes at once, which only the exact search finds.
   state.rota.trim(effort / trim_divisor)
-  state.rota
+  if not hiring.hire_cheap(edit state.rota, family) { return state.rota }
+
+  state.pursue(:keep_cheap_help)
+  finish(state.rota, family, effort)
+}
+
+// A saving can free money for cheap help, which can allow another saving. Each change lowers the
+// total of the burdens or the hours, so this ends.
+fn finish(take rota: Rota, family: Household, effort: Size) -> Rota {
+  loop {
+    rota.trim(effort / trim_divisor)
+    if not hiring.hire_cheap(edit rota, family) { return rota }
+  }
+}
+
+// Stops when no chain of shifts or trade lowers the strain. Once the effort is spent, it only tries
+// single shifts.
+fn Balancer.pursue(edit self, aim: Aim) {
+  @aim = aim
+  @strain = @strain_of(@rota.used)
+
+  // Longer chains are far more numerous, so they wait until shorter ones have done what they can.
+  var length = 1
+  while length <= longest_chain {
+    before = @strain
+    var chain = List<Shift>()
+    for source in 0..@rota.limits.size { @try_chains(edit chain, source, length) }
+    if length == 2 { @try_trades() }
+    length = if @strain < before { 1 } else { length + 1 }
+  }
+}
+
+fn Balancer.strain_of(self, used: [Size]) -> F64 {
+  strain(@family, used, with_parent: @aim != :hire_cheap_help)
+}
+
+// Whether a shift suits the aim, as part of a change that leaves this many cents spent.
+fn Balancer.allows(self, shift: Shift, spent: Size) -> Bool {
+  match @aim {
+    :lighten_all => true
+
+    // Dear help mustn't be hired by way of a sibling who lives further off, either.
+    :hire_cheap_help =>
+      not @is_worth_doing(shift.job, shift.from) or @is_worth_doing(shift.job, shift.to)
+
+    :keep_cheap_help => shift.to == @rota.purse()
+      or @is_worth_doing(shift.job, shift.to)
+      or spent >= @family.parent.money.units
+  }
+}
+
+// Whether a source is a sibling whose time for a job can't be hired for less than it's worth.
+fn Balancer.is_worth_doing(self, job: Size, source: Size) -> Bool {
+  source != @rota.purse() and not hiring.is_cheap(@rota.jobs[job], source, @family)
 }
 
 // The sum of each person's burden, weighted by their load. Of two plans that cost the same, the
 // more even one has less strain, and of two that are as even, the cheaper one has. `used` is a
 // Rota's.
-pub fn strain(family: Household, used: [Size], with_hours: Bool = true) -> F64 {
+pub fn strain(
+  family: Household,
+  used: [Size],
+  with_parent: Bool = true,
+  with_hours: Bool = true,
+) -> F64 {
   hours = used[..family.siblings.size].map(hundredths => Hours.units(hundredths))
   stakes = shares.stakes_for(family, hours)
   spent = used[family.siblings.size]
@@ -76,7 +140,11 @@ pub fn strain(family: Household, used: [Size], with_hours: Bool = true) -> F64 {
   lift = lift_for(family, stakes)
 
   // The parent counts too, or their spare money would buy help at any price.
-  var total = strain_on(from_parent, family.parent.money.units, 0, lift)
+  var total = 0.0
+  if with_parent {
+    total += strain_on(from_parent, family.parent.money.units, 0, lift)
+  }
+
   for at, cents in cash.split(spent - from_parent, stakes) {
     carried = family.siblings[at].carried.units
     total += strain_on(cents + stakes[at].credit - carried, stakes[at].capacity, carried, lift)
@@ -211,9 +279,10 @@ fn Balancer.try_shifts(edit self, shifts: [Shift]) -> Bool {
   }
 
   if shifts.any(shift => used[shift.to] > @rota.limits[shift.to]) { return false }
+  if not shifts.all(shift => @allows(shift, used[@rota.purse()])) { return false }
 
   @effort_left -= used.size * strain_effort
-  after = strain(@family, used)
+  after = @strain_of(used)
   if after >= @strain { return false }
 
   @strain = after

@@ -132,6 +132,7 @@ pub fn make(family: Household, effort: Size = default_effort) -> Plan {
   }
 
   if not priority.is_full(rows, family) { panic("a need that fits was left uncovered") }
+  if not priority.is_cheap_help_hired(rows, family) { panic("cheap help was passed over") }
 
   hours = List.filled_by(family.siblings.size, at => total_hours(rows, family.siblings[at], at))
   for at, sibling in family.siblings {

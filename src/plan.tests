@@ -127,6 +127,20 @@ test "dear help isn't hired in the same way, and nor is cheap help while money i
   expect turns_of(home)[1] == [6, 6]
 }
 
+test "help that's only cheap beside a long trip isn't hired to spare a sibling who lives nearby" {
+  home = family(
+    [
+      sibling("Near", 50, 21),
+      sibling("Far", 50, 16, travel: 1.5),
+      sibling("Cy", 100, 17, travel: 1),
+    ],
+    [task("Errand", 1, 10, hire: 22.40), task("Stay", 6.5, hire: 115.44)],
+    parent_money: 200,
+  )
+
+  expect turns_of(home) == [[10, 0, 0], [0, 0, 0]]
+}
+
 test "cheap help is hired in whatever order the siblings are listed" {
   people = [sibling("Ann", 500, 70), sibling("Ben", 500, 70), sibling("Cy", 500, 70, travel: 1)]
   order = each([0, 1, 2], [0, 2, 1], [1, 0, 2], [1, 2, 0], [2, 0, 1], [2, 1, 0])
@@ -469,21 +483,58 @@ fn strain_of(made: Plan, home: Household) -> F64 {
   balance.strain(home, used)
 }
 
-// The least strain of any way to arrange these occasions, by trying them all.
-fn least_strain(home: Household, occasions: [Need], used: [Size]) -> F64 {
-  [need, ..] = occasions else return balance.strain(home, used)
+// What an arrangement leaves, and the price of all the cheap help that it passes over.
+data Arranged { left: Left, passed_over: Money = 0 }
+
+// The least strain of any way to cover every need, by trying them all. One that leaves the parent
+// money only counts if it passes over no more cheap help than the plan does. Nor does one count if
+// it leaves a saving unmade, since a plan has to make that even if it then has to hire cheap help.
+fn least_strain(made: Plan, home: Household) -> F64 {
+  var states = Set.of([Arranged { left: all_offered(home) }]), allowed: Money = 0
+  for row in made.coverage {
+    for at, person in home.siblings {
+      allowed += cheap_price(row.need, person, home) * row.turns[at]
+    }
+
+    for _ in 0..row.need.times() {
+      states = Set.of(states.keys().flat_map(state => arranged_with(row.need, home, state)))
+    }
+  }
+
   var least = F64.infinity()
-  for at in 0..used.size {
-    is_purse = at == home.siblings.size
-    cost = if is_purse { need.price()?.units } else { need.hours_for(home.siblings[at])?.units }
-    var after = copy used
-    after[at] += cost else continue
-    if after[at] <= if is_purse { home.funds().units } else { home.siblings[at].hours.units } {
-      least = min(least, least_strain(home, occasions[1..], after))
+  for state in states {
+    has_parent_money = home.funds() - state.left.money < home.parent.money
+    if has_parent_money and state.passed_over > allowed { continue }
+
+    strain = strain_leaving(state.left, home)
+    if strain < least and not states.any(other => leaves_more(other.left, state.left)) {
+      least = strain
     }
   }
 
   least
+}
+
+fn leaves_more(one: Left, other: Left) -> Bool {
+  one != other
+    and one.money >= other.money
+    and every at in 0..one.hours.size { one.hours[at] >= other.hours[at] }
+}
+
+fn arranged_with(need: Need, home: Household, state: Arranged) -> List<Arranged> {
+  after_one(need, home, Set.of([state.left]), true).map(left => {
+    var passed_over = state.passed_over
+    for at, person in home.siblings {
+      if left.hours[at] < state.left.hours[at] { passed_over += cheap_price(need, person, home) }
+    }
+
+    Arranged { left, passed_over }
+  })
+}
+
+// The price of one occasion if the help is cheap beside this sibling's time, or else 0.
+fn cheap_price(need: Need, person: Sibling, home: Household) -> Money {
+  if need.price() is some(price) and is_cheap(need, person, home) { price } else { 0 }
 }
 
 test "balancing nearly always finds the best arrangement for a small family" {
@@ -494,9 +545,8 @@ test "balancing nearly always finds the best arrangement for a small family" {
     occasions = made.coverage.flat_map(row => List.filled(row.need.times(), row.need))
     if home.siblings.size < 2 or occasions.size < 4 or not made.uncovered().is_empty() { continue }
 
-    best = least_strain(home, occasions, List.filled(home.siblings.size + 1, Size(0)))
     tried += 1
-    if strain_of(made, home) > best * 1.001 { missed += 1 }
+    if strain_of(made, home) > least_strain(made, home) * 1.001 { missed += 1 }
   }
 
   // In these three, the better arrangement takes several shifts at once that don't form a chain.
@@ -582,13 +632,8 @@ fn count_misses(is_carrying: Bool) -> Int {
     made = make(home)
     if not made.uncovered().is_empty() { continue }
 
-    var best = F64.infinity()
-    for left in ways_to_cover(made, home, all_offered(home)) {
-      best = min(best, strain_leaving(left, home))
-    }
-
     tried += 1
-    if strain_of(made, home) > best * 1.05 { missed += 1 }
+    if strain_of(made, home) > least_strain(made, home) * 1.05 { missed += 1 }
   }
 
   missed

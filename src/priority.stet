@@ -121,6 +121,29 @@ fn any_fits(wanted: [Coverage], rows: [Coverage], family: Household, may_spend: 
   false
 }
 
+pub fn is_cheap_help_hired(rows: [Coverage], family: Household) -> Bool {
+  require rows.size >= family.essential.size
+  claim result == hires_cheap_help(rows, family)
+
+  if lacks_money(rows[..family.essential.size]) { return true }
+  unspent = max((family.parent.money - total_cost(rows)).units, 0)
+  not rows.any(row => is_passed_over(row, unspent, family))
+}
+
+fn is_passed_over(row: Coverage, cents: Int, family: Household) -> Bool {
+  claim result == could_hire_for_less(row, cents, family)
+
+  price = row.need.price() else return false
+  if price.units > cents { return false }
+  for at, sibling in family.siblings {
+    if row.turns[at] == 0 { continue }
+    hours = row.need.hours_for(sibling) else panic("a turn only goes to someone who can do it")
+    if price.units * 100 < hours.units * family.hour_value.units { return true }
+  }
+
+  false
+}
+
 fn lacks_money(essential: [Coverage]) -> Bool {
   essential.any(row => row.uncovered > 0 and row.need.price() is not none)
 }

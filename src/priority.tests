@@ -57,3 +57,15 @@ test "an optional need that fits may only be uncovered if what it would use is h
   expect not is_full_with([row(bill("Rent", 500))], [walk])
   expect is_full_with([row(task("Visit", 9), why: :search_limit)], [cable, walk])
 }
+
+test "a turn is refused if the parent's unspent money could hire it for less, to the cent" {
+  // With travel, Ann's visit is worth 40.00.
+  home = family([sibling("Ann", 60, 5, travel: 1)], [], parent_money: 50)
+  cheap = row(task("Visit", 1, hire: 39.99), turns: 1)
+  expect not is_cheap_help_hired([cheap, row(bill("Gas", 10.01), paid: 1)], home)
+  expect is_cheap_help_hired([cheap, row(bill("Gas", 10.02), paid: 1)], home)
+  expect is_cheap_help_hired([row(task("Visit", 1, hire: 40), turns: 1)], home)
+
+  rent = bill("Rent", 500)
+  expect is_cheap_help_hired([row(rent), cheap], Household { ..home, essential: [rent] })
+}

@@ -104,6 +104,16 @@ pub fn Rota.move(edit self, job: Size, from: Size, to: Size, count: Size) {
   @put(job, to, count)
 }
 
+// What `used` would be with one occasion moved, or none if there's none to move or it can't fit.
+pub fn Rota.used_after_move(self, job: Size, from: Size, to: Size) -> List<Size>? {
+  if @jobs[job].most_that_fit(to, @room(to), @counts[job][from]) == 0 { return none }
+
+  var used = copy @used
+  used[from] -= @jobs[job].cost(from)
+  used[to] += @jobs[job].cost(to)
+  used
+}
+
 // Takes on what fits without moving anything, which is all that most months need.
 pub fn Rota.fill_gaps(edit self, job: Size, wanted: Size) {
   for source in 0..@limits.size {
