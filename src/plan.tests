@@ -226,6 +226,16 @@ test "being behind doesn't make a sibling hire dear help in place of their own t
   expect turns_of(at_25_an_hour(people, [task("Lawn", 1, hire: 900)], [1000, -1000])) == [[0, 1]]
 }
 
+test "a sibling who offers a lot of money doesn't pay more than their own free hour is worth" {
+  (money, price) = each((Amount(10_000), Amount(22)), (Amount(1_000_000), Amount(100)))
+  amount: Carried = each(100, 0)
+  lawn = Need.task(Task { name: "Lawn", hours: 1, hire_price: price, only: ["Ben"] })
+  home = family([sibling("Ann", 400, 10), sibling("Ben", money, 1)], [lawn])
+  made = make(carrying(home, [amount, -amount]))
+  expect made.coverage[0].turns == [0, 1] and total_cost(made.coverage) == 0
+  expect burdens_of(made) == [0, 20]
+}
+
 test "a sibling who is far behind and can spare little doesn't upset the others' balance" {
   cy = sibling("Cy", each(0, 0.01, 10), 0)
   people = [sibling("Ann", 0, 20), sibling("Ben", 0, 20, travel: 0.5), cy]
