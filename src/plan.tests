@@ -769,3 +769,29 @@ test "where all help is cheap, the siblings are no worse off if the parent offer
     if made.uncovered().is_empty() { expect not is_lighter(burdens_of(made), burdens_of(richer)) }
   }
 }
+
+test "nothing is hired that a sibling could do, lowering someone's burden and raising nobody's" {
+  var rng = random.new(13), compared = 0
+  for _ in 0..4000 {
+    var home = if rng.chance(0.7) { mixed_family(edit rng) } else { small_family(edit rng) }
+    for edit person in home.siblings { person.money *= Int(10).pow(rng.below(7)) }
+    home.parent.money *= Int(10).pow(rng.below(2) * rng.below(7))
+    if rng.chance(0.5) { home = with_random_carry(edit rng, home) }
+
+    made = make(home, effort: if rng.chance(0.8) { default_effort } else { rng.below(1000) })
+    for row in made.coverage {
+      if row.paid == 0 { continue }
+      for at, person in home.siblings {
+        var done = all_given(made)
+        done.hours[at] += row.need.hours_for(person) else continue
+        done.money -= row.need.price() else panic("it was hired")
+        if done.hours[at] > person.hours { continue }
+
+        expect not is_lighter(burdens_for(done, home), burdens_for(all_given(made), home))
+        compared += 1
+      }
+    }
+  }
+
+  expect compared > 2000
+}
