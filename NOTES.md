@@ -32,6 +32,8 @@ None.
     by how light and even the loads are. Hiring more cheap help doesn't count as doing worse.
 12. Unless money is held, no sibling is given an occasion that the parent's unspent money could hire
     for less than that sibling's time is worth, with travel.
+13. Whatever is carried, no occasion is hired if a sibling who may do it has the hours left, and
+    doing it would lower someone's burden and raise nobody's. The parent's cash counts as a burden.
 
 ## Other rules
 - A plan pays a bill whole or not at all. To allow installments, list them as separate bills.
@@ -43,8 +45,7 @@ None.
   listed in the household's order, by who repays and then by who is repaid.
 - A statement prints the exact amount to carry, even above 1,000,000,000, which next month's
   household refuses.
-- A sibling who is behind may pay for dear help that relieves someone else, but not for help that
-  only replaces cheaper time of their own.
+- A sibling who is behind may pay for dear help that relieves someone else.
 - A plan doesn't say when it ran out of effort while balancing, which can leave a saving unmade.
 - While an essential need that has a price is uncovered, the money that's left is held, even if it's
   too little to pay for that need.

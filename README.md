@@ -39,6 +39,8 @@ A bill or hired help is charged to the parent's account, unless its `paid_by` na
    - Help that costs less than the time that it saves, with travel, is never passed over to spare
      the parent's money, unless that's held for an uncovered essential need. Dearer help is weighed
      against the parent's load too.
+   - Nothing is hired if a sibling who may do it has the hours left, and doing it would lower
+     someone's burden and raise nobody's. The parent's cash counts as a burden here.
    - With amounts carried, the tasks are also arranged as if nothing were, and the plan does at
      least as well as leaving them there.
 
@@ -192,7 +194,8 @@ only tested.
 - Who does which task, and what's hired. The proofs would allow one sibling to do it all, within
   their offer. On small families, about 99 plans in 100 come close to the best balance.
 - On small families, that cheap help is also hired when the parent can pay only a part, if that
-  lowers a sibling's burden and raises no other's.
+  lowers a sibling's burden and raises no other's, and that nothing is hired where a sibling's doing
+  it would only lower burdens.
 - That what's carried doesn't change which needs are covered, unless the search gave up, and that on
   small families it leaves no hours or money that could be saved for free.
 - On small families, that a plan with amounts carried does as well as leaving the tasks where they'd

@@ -67,18 +67,18 @@ fn arrange(take rota: Rota, family: Household, effort: Size) -> Rota {
 
   // Some savings take many changes at once, which only the exact search finds.
   state.rota.trim(effort / trim_divisor)
-  if not hiring.hire_cheap(edit state.rota, family) { return state.rota }
+  if not hiring.correct(edit state.rota, family) { return state.rota }
 
   state.pursue(:keep_cheap_help)
   finish(state.rota, family, effort)
 }
 
-// A saving can free money for cheap help, which can allow another saving. Each change lowers the
-// total of the burdens or the hours, so this ends.
+// A saving can call for a change in what's hired, which can allow another saving. Each change
+// lowers the total of the burdens, or keeps it and saves hours, so this ends.
 fn finish(take rota: Rota, family: Household, effort: Size) -> Rota {
   loop {
     rota.trim(effort / trim_divisor)
-    if not hiring.hire_cheap(edit rota, family) { return rota }
+    if not hiring.correct(edit rota, family) { return rota }
   }
 }
 

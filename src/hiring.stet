@@ -1,8 +1,9 @@
 // The rules for hired help that outrank the strain, which by itself can get them wrong.
 import ./balance
-import ./household { Household }
+import ./household { Household, Hours, Money }
 import ./packing { Job }
 import ./rota { Rota }
+import ./shares
 
 // Whether hiring out one occasion costs less than this sibling's time for it is worth, with travel.
 pub fn is_cheap(job: Job, sibling: Size, family: Household) -> Bool {
@@ -23,19 +24,50 @@ pub fn is_passing_over(rota: Rota, family: Household) -> Bool {
   false
 }
 
-// Spends what the parent has left on cheap help. Returns whether any was hired.
-pub fn hire_cheap(edit rota: Rota, family: Household) -> Bool {
-  var has_hired = false
+// Hires cheap help with what the parent has left, and drops help that relieves nobody. Returns
+// whether anything changed.
+pub fn correct(edit rota: Rota, family: Household) -> Bool {
+  before = copy rota.counts
   for job in 0..rota.jobs.size {
+    while better_than_help(rota, job, family) is some(sibling) {
+      rota.move(job, rota.purse(), sibling, 1)
+    }
+
     for sibling in 0..family.siblings.size {
-      while should_hire(rota, job, sibling, family) {
-        rota.move(job, sibling, rota.purse(), 1)
-        has_hired = true
-      }
+      while should_hire(rota, job, sibling, family) { rota.move(job, sibling, rota.purse(), 1) }
     }
   }
 
-  has_hired
+  rota.counts != before
+}
+
+// A sibling who could take over a hired occasion, lowering someone's burden and raising nobody's.
+// Of several, it's the one that leaves the least strain.
+fn better_than_help(rota: Rota, job: Size, family: Household) -> Size? {
+  var best: Size? = none, least = F64.infinity()
+  for sibling in 0..family.siblings.size {
+    used = rota.used_after_move(job, rota.purse(), sibling) else continue
+    if not is_lighter(burdens(used, family), burdens(rota.used, family)) { continue }
+
+    strain = balance.strain(family, used)
+    if strain < least {
+      least = strain
+      best = sibling
+    }
+  }
+
+  best
+}
+
+// Each sibling's burden, and then the parent's cash. `used` is a Rota's.
+fn burdens(used: [Size], family: Household) -> List<Money> {
+  hours = used[..family.siblings.size].map(hundredths => Hours.units(hundredths))
+  divided = shares.divide(family, Money.units(used[family.siblings.size]), hours)
+  divided.siblings.map(share => share.burden()) + [divided.parent]
+}
+
+fn is_lighter(one: [Money], other: [Money]) -> Bool {
+  one != other and every at in 0..one.size { one[at] <= other[at] }
 }
 
 // If the parent can only pay a part, it depends on what paying the rest does to the siblings.
