@@ -340,3 +340,63 @@ test "a name can't send control characters through a repayment" with scenarios {
     expect ran.stdout.lines().size == close_repaying("5").stdout.lines().size
   })
 }
+
+// Mom offers 1,000.00, and Ann and Ben each offer 500.00 and 40 hours. Each argument is JSON.
+fn close_one_need(need: Str, fields: Str) -> CommandResult {
+  family = """
+    \{"month": "2027-03", "hour_value": 20, "parent": \{"name": "Mom", "money": 1000},
+     "siblings": [\{"name": "Ann", "money": 500, "hours": 40},
+                  \{"name": "Ben", "money": 500, "hours": 40}],
+     "essential": [{need}]}
+    """
+
+  scenarios.write_file("record", `{"month": "2027-03", ` + fields + "}")
+  run_command("- --close record", input: family)
+}
+
+const doctor = `{"type": "task", "name": "Doctor", "hours": 2, "times": 1, "hire_price": 60}`
+
+test "one visit can't earn both time and cash" with scenarios {
+  hired_too = """
+    "paid": [\{"need": "Doctor", "by": "Mom", "amount": 60}],
+    "done": [\{"need": "Doctor", "by": "Ann", "times": 0, "hours": 30}], "repay": 1000
+    """
+
+  paid_too = """
+    "done": [\{"need": "Doctor", "by": "Ann"}],
+    "paid": [\{"need": "Doctor", "by": "Ann", "amount": 60, "times": 0}]
+    """
+
+  with_tool(() => {
+    expect close_one_need(doctor, each(hired_too, paid_too)) == refusal(
+      "Doctor has both hours and money, so it needs an occasion that was done and another that was hired"
+    )
+  })
+}
+
+test "two people can share the price or the hours of a visit, and another can be hired"
+    with scenarios {
+  with_tool(() => {
+    price_split = close_one_need(doctor, """
+      "paid": [\{"need": "Doctor", "by": "Ann", "amount": 30},
+               \{"need": "Doctor", "by": "Ben", "amount": 30, "times": 0}]
+      """)
+
+    expect price_split.exit_code == 0
+    expect price_split.stdout.contains("\n  Mom pays Ann  30.00\n  Mom pays Ben  30.00\n\n")
+
+    both_went = close_one_need(doctor, """
+      "done": [\{"need": "Doctor", "by": "Ann"},
+               \{"need": "Doctor", "by": "Ben", "times": 0, "hours": 2}]
+      """)
+
+    expect both_went.exit_code == 0 and both_went.stdout.count("  2 of 40        40.00  ") == 2
+
+    one_each = close_one_need(doctor.replace(`"times": 1`, `"times": 2`), """
+      "done": [\{"need": "Doctor", "by": "Ann"}],
+      "paid": [\{"need": "Doctor", "by": "Mom", "amount": 60}]
+      """)
+
+    expect one_each.exit_code == 0 and one_each.stdout.ends_with("  Ann   20.00\n  Ben  -20.00\n")
+  })
+}
