@@ -239,6 +239,10 @@ pub spec fn Record.times_paid(self, need: Need) -> Int {
   if need is :bill(_) { min(entries.size, 1) } else { entries.sum(entry => entry.times else 1) }
 }
 
+pub spec fn Record.cents_on(self, need: Need) -> Int {
+  @paid.filter(entry => entry.need == need.name()).sum(entry => entry.amount.units)
+}
+
 pub spec fn Record.times_done(self, need: Need) -> Int {
   @done.filter(entry => entry.need == need.name()).sum(entry => entry.times)
 }
@@ -247,7 +251,7 @@ pub spec fn Record.hundredths_given(self, sibling: Sibling, family: Household) -
   (family.essential + family.optional).sum(need => @hundredths_on(need, sibling))
 }
 
-spec fn Record.hundredths_on(self, need: Need, sibling: Sibling) -> Int {
+pub spec fn Record.hundredths_on(self, need: Need, sibling: Sibling) -> Int {
   :task(task) = need else return 0
   @done.filter(entry => entry.need == task.name).sum(entry => entry.hundredths_of(sibling, need))
 }

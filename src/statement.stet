@@ -50,6 +50,17 @@ pub fn close(family: Household, actual: Record) -> Statement {
       and every i in 0..needs.size { result.coverage[i].accounts_for(needs[i], actual) }
   }
 
+  // A task earns both time and cash only if one occasion was done and another hired.
+  claim if succeeds {
+    every need in needs {
+      every sibling in family.siblings {
+        if actual.hundredths_on(need, sibling) > 0 and actual.cents_on(need) > 0 {
+          actual.times_done(need) > 0 and actual.times_paid(need) > 0
+        }
+      }
+    }
+  }
+
   // After the payments, everyone is out of pocket by exactly their contribution.
   claim if succeeds {
     out_of_pocket(family.parent.name, actual, result.payments) == result.parent_cash.units
