@@ -10,7 +10,8 @@ None.
 2. What everyone contributes adds up to the covered bills and hired help, to the cent. In a
    statement, that's what was really paid.
 3. Each visit is made by one sibling, or hired, or listed as uncovered. It's never credited as both
-   time and cash. In a plan, a task with `only` goes to no other sibling.
+   time and cash, so in a statement a task earns both only if one occasion was done and another
+   hired. In a plan, a task with `only` goes to no other sibling.
 4. In a plan, optional spending never displaces an essential need. No essential need is left
    uncovered that would fit in the hours or money that the other essential needs leave.
 5. After the settling payments, everyone is out of pocket by exactly their contribution, counting in

@@ -75,6 +75,10 @@ A record is refused if it's for another month, names an unknown need or person, 
 two needs share. It's also refused if a task is done and hired more often than its `times`, if one
 sibling has over 744 hours, or if more was paid than the whole family offered.
 
+One visit can't earn both time and cash. If a task has both hours and money above zero in total, the
+record is refused unless at least one occasion is recorded as done and one as hired. A visit's
+expenses, such as fuel or parking, belong in a bill of their own.
+
 ### Carrying forward
 The statement ends with an amount for each sibling: what they carried in, plus their burden, less
 their fair part, and then moved toward zero by any repayments. Fair parts divide the siblings' total
@@ -144,8 +148,9 @@ statement:
   split as evenly as in a plan.
 - Whatever isn't recorded as done or paid for is uncovered. A bill counts as paid if it has any
   entry, even one for less than its amount.
-- No task is recorded more often than its `times`. An entry with `times` of 0 isn't counted, so it
-  can add hours to a visit that was hired, or money to one that a sibling made.
+- No task is recorded more often than its `times`, and a task earns both time and cash only if one
+  occasion is recorded as done and another as hired. An entry with `times` of 0 isn't counted, so
+  with one of each, it can still add hours or money to that task.
 - After the settling payments, and what was already paid and sent, everyone is out of pocket by
   exactly their contribution. Each settling payment is above zero, and nobody both sends and
   receives one.

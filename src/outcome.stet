@@ -25,10 +25,10 @@ pub spec fn Outcome.accounts_for(self, need: Need, actual: Record) -> Bool {
 }
 
 // Returns a row for each essential need, and then for each optional one. Fails if a task has more
-// occasions recorded than it has, since one of them might be credited twice.
+// occasions recorded than it has, or one that earns both time and cash.
 pub fn rows_of(actual: Record, family: Household) -> List<Outcome> fails Mistake {
   spec needs = family.essential + family.optional
-  claim succeeds == every need in needs { actual.is_within_times(need) }
+  claim succeeds == every need in needs { actual.has_sound_occasions(need) }
   claim if succeeds {
     result.size == needs.size
       and every i in 0..needs.size { result[i].accounts_for(needs[i], actual) }
@@ -39,7 +39,7 @@ pub fn rows_of(actual: Record, family: Household) -> List<Outcome> fails Mistake
   var rows = List<Outcome>()
   for at, need in family.needs() {
     invariant rows.size == at and every i in 0..at {
-      actual.is_within_times(needs[i]) and rows[i].accounts_for(needs[i], actual)
+      actual.has_sound_occasions(needs[i]) and rows[i].accounts_for(needs[i], actual)
     }
 
     name = need.name()
@@ -60,9 +60,16 @@ fn row_of(need: Need, paid: [Paid], done: [Done], family: Household) -> Outcome 
     :task(_) => paid.sum(entry => entry.times else 1)
   }
 
-  recorded = bought + done.sum(entry => entry.times)
+  made = done.sum(entry => entry.times)
+  recorded = bought + made
   if recorded > need.times() {
     fail Mistake.too_many_times(need.name(), recorded, need.times())
+  }
+
+  // An entry with `times` of 0 adds hours or money to an occasion that another entry records.
+  cost: Money = paid.sum(entry => entry.amount)
+  if cost > 0 and done.any(entry => entry.has_hours()) and (bought == 0 or made == 0) {
+    fail Mistake.time_and_cash(need.name())
   }
 
   turns = family.siblings.map(sibling => Times(times_by(sibling.name, done)))

@@ -22,6 +22,10 @@ pub data Done {
   hours: MonthHours? = none,  // The total, with travel, if it isn't what a plan would count.
 }
 
+pub fn Done.has_hours(self) -> Bool {
+  if @hours is some(hours) { hours > 0 } else { @times > 0 }
+}
+
 // Money that has already passed between two people in the family.
 pub data Sent { from: Name, to: Name, amount: Amount }
 
@@ -46,6 +50,7 @@ pub type Mistake =
   | bill_done(entry: Text, need: Text)
   | sent_to_self(entry: Text, name: Text)
   | too_many_times(need: Text, recorded: Int, times: Int)
+  | time_and_cash(need: Text)
   | too_many_hours(name: Text, hours: Hours)
   | overspent(excess: Money)
 
@@ -63,6 +68,7 @@ pub Mistake is Shown {
       :bill_done(entry, need) => "{entry} is for {need}, which is a bill, so list it under paid"
       :sent_to_self(entry, name) => "{entry} is both from and to {name}"
       :too_many_times(need, recorded, times) => "{need} is done or hired {recorded.with_noun("time", "times")}, but the household lists {times}"
+      :time_and_cash(need) => "{need} has both hours and money, so it needs an occasion that was done and another that was hired"
       :too_many_hours(name, hours) => "{name} has {hours} hours recorded, but the most is 744"
       :overspent(excess) => "what was paid is {money(excess)} more than the whole family offered"
     }
@@ -194,7 +200,7 @@ pub spec fn Record.fits(self, family: Household) -> Bool {
   @has_sound_entries(family)
     and @is_within_hours(family)
     and @paid.sum(entry => entry.amount.units) <= offered
-    and every need in family.essential + family.optional { @is_within_times(need) }
+    and every need in family.essential + family.optional { @has_sound_occasions(need) }
 }
 
 spec fn Record.has_sound_entries(self, family: Household) -> Bool {
@@ -230,8 +236,11 @@ spec fn Record.is_within_hours(self, family: Household) -> Bool {
   every sibling in family.siblings { @hundredths_given(sibling, family) <= 74_400 }
 }
 
-pub spec fn Record.is_within_times(self, need: Need) -> Bool {
+// Whether no more are recorded than there are, and none stands for both hours and money.
+pub spec fn Record.has_sound_occasions(self, need: Need) -> Bool {
+  has_hours = @done.filter(entry => entry.need == need.name()).any(entry => entry.has_hours())
   @times_paid(need) + @times_done(need) <= occasions(need)
+    and if has_hours and @cents_on(need) > 0 { @times_paid(need) > 0 and @times_done(need) > 0 }
 }
 
 pub spec fn Record.times_paid(self, need: Need) -> Int {

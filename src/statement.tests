@@ -116,16 +116,25 @@ test "a record may go against only, paid_by, and a price or the lack of one" {
 }
 
 test "an entry for no occasions still counts its money or hours" {
-  closed = close(
-    march(),
-    recorded(
-      [Paid { need: "Shopping", by: "Mom", amount: 15, times: 0 }],
-      [Done { need: "Shopping", by: "Ben", times: 0, hours: 2 }],
-    ),
-  )
+  fee = close(march(), recorded([Paid { need: "Shopping", by: "Mom", amount: 15, times: 0 }]))
+  expect fee.cash() == [15, 0, 0] and fee.coverage[2].uncovered == 4
 
-  expect closed.cash() == [15, 0, 0] and closed.hours() == [0, 2]
-  expect closed.coverage[2].uncovered == 4
+  trip = close(march(), recorded(done: [Done { need: "Shopping", by: "Ben", times: 0, hours: 2 }]))
+  expect trip.hours() == [0, 2] and trip.coverage[2].uncovered == 4
+}
+
+test "hours and money on one task take an occasion of each kind, unless either adds up to zero" {
+  paid = Paid { need: "Shopping", by: "Mom", amount: 0.01, times: 1 }
+  done = Done { need: "Shopping", by: "Ben", hours: 0.01 }
+  expect close(march(), recorded([paid], [done])) succeeds
+
+  (hired, made) = each((Times(0), Times(0)), (Times(0), Times(1)), (Times(1), Times(0)))
+  odd_paid = Paid { ..paid, times: hired }
+  odd_done = Done { ..done, times: made }
+  expect close(march(), recorded([odd_paid], [odd_done])) fails Mistake.time_and_cash("Shopping")
+  expect close(march(), recorded([Paid { ..odd_paid, amount: 0 }], [odd_done])) succeeds
+  expect close(march(), recorded([odd_paid], [Done { ..odd_done, hours: 0 }])) succeeds
+  expect close(march(), recorded([odd_paid, paid], [odd_done, done])) succeeds
 }
 
 // Ann, Ben and Cy each offer 400.00 and 30 hours.

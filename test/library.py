@@ -101,6 +101,9 @@ test "a record can be built directly, and each part of its statement can be read
 
   dear = Record { ..actual, paid: [Paid { need: "Roof", by: "Mom", amount: 900 }] }
   expect parent_care.close_month(family, dear) fails RecordMistake.overspent(770)
+
+  both = Record { ..actual, paid: [Paid { need: "Errand", by: "Ben", amount: 5, times: 0 }] }
+  expect parent_care.close_month(family, both) fails RecordMistake.time_and_cash("Errand")
 }
 """
 

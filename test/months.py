@@ -88,25 +88,30 @@ def check(family, record):
     parent, siblings = family["parent"], family["siblings"]
     needs = {need["name"]: need for need in family["essential"] + family["optional"]}
     travel = {sibling["name"]: sibling["travel_hours"] for sibling in siblings}
-    occasions, hours, paid, out_of_pocket = Counter(), Counter(), Counter(), Counter()
+    hours, paid, out_of_pocket = Counter(), Counter(), Counter()
+    hired, made, cost, time_on = Counter(), Counter(), Counter(), Counter()
     for entry in record["paid"]:
+        cost[entry["need"]] += entry["amount"]
         paid[entry["need"], entry["by"]] += entry["amount"]
         out_of_pocket[entry["by"]] += entry["amount"]
         if needs[entry["need"]]["type"] == "bill":
-            occasions[entry["need"]] = 1
+            hired[entry["need"]] = 1
         else:
-            occasions[entry["need"]] += entry.get("times", 1)
+            hired[entry["need"]] += entry.get("times", 1)
     for entry in record["done"]:
         task, times = needs[entry["need"]], entry.get("times", 1)
         each = task["hours"] + (0 if task["remote"] else travel[entry["by"]])
-        occasions[entry["need"]] += times
+        made[entry["need"]] += times
+        time_on[entry["need"]] += entry.get("hours", times * each)
         hours[entry["by"]] += entry.get("hours", times * each)
-    missing = {name: need.get("times", 1) - occasions[name] for name, need in needs.items()}
+    missing = {name: need.get("times", 1) - hired[name] - made[name] for name, need in needs.items()}
+    earns_both = any(cost[task] and not (hired[task] and made[task]) for task in +time_on)
     spent = sum(paid.values())
     funds = parent["money"] + sum(sibling["money"] for sibling in siblings)
 
     ran = run(family, record)
-    if spent > funds or min(missing.values()) < 0 or max(hours.values(), default=0) > most_hours:
+    is_overworked = max(hours.values(), default=0) > most_hours
+    if spent > funds or min(missing.values()) < 0 or is_overworked or earns_both:
         assert (ran.returncode, ran.stdout) == (2, "") and ran.stderr, ran
         return None
     assert ran.returncode == any(missing[need["name"]] for need in family["essential"]), ran
@@ -232,8 +237,8 @@ def close_months(seed, sibling_count, need_count, month_count, repaying=False):
     return closed
 
 
-closed = sum(close_months(seed, seed % 5, need_count=5, month_count=6) for seed in range(150))
-assert 600 < closed < 850, closed  # Of 900, so that refusals are tried too.
+closed = sum(close_months(seed, seed % 5, need_count=5, month_count=6) for seed in range(200))
+assert 600 < closed < 850, closed  # Of 1,200, so that refusals are tried too.
 
 assert close_months(1, sibling_count=100, need_count=50_000, month_count=1) == 1
 
