@@ -400,3 +400,43 @@ test "two people can share the price or the hours of a visit, and another can be
     expect one_each.exit_code == 0 and one_each.stdout.ends_with("  Ann   20.00\n  Ben  -20.00\n")
   })
 }
+
+// Closes a month whose one need is Rent. Each entry is who paid, and how much.
+fn close_rent(listed: Str, entries: [(Str, Str)]) -> CommandResult {
+  paid = entries.map(
+    ((payer, amount)) => "\{\"need\": \"Rent\", \"by\": \"{payer}\", \"amount\": {amount}}"
+  )
+  close_one_need(
+    `{"type": "bill", "name": "Rent", "amount": ` + listed + "}",
+    `"paid": [` + paid.join(", ") + "]",
+  )
+}
+
+test "a bill that's paid 0.00 is uncovered, unless it's listed at 0" with scenarios {
+  with_tool(() => {
+    unpaid = close_rent("900", [])
+    expect unpaid.exit_code == 1
+    expect unpaid.stdout.contains("Uncovered needs\n  Rent  ESSENTIAL  900.00  not recorded\n")
+    expect close_rent("900", [("Mom", "0")]) == unpaid
+    expect close_rent("900", [("Mom", "0"), ("Mom", "0")]) == unpaid
+
+    free = close_rent("0", [("Mom", "0")])
+    expect free.exit_code == 0 and free.stdout.contains("  Rent   Mom paid 0.00  0.00\n")
+    expect close_rent("0", []).exit_code == 1
+  })
+}
+
+test "a bill that's paid at another amount is covered, and says what's listed" with scenarios {
+  with_tool(() => {
+    part = close_rent("900", [("Mom", "450")])
+    expect part.stdout.contains("  Rent   Mom paid 450.00, listed at 900.00  450.00\n")
+
+    twice = close_rent("900", [("Mom", "900"), ("Mom", "900")])
+    expect twice.stdout.contains("  Rent   Mom paid 1,800.00, listed at 900.00  1,800.00\n")
+    expect twice.stdout.contains("  Ann pays Mom  400.00\n  Ben pays Mom  400.00\n")
+
+    exact = close_rent("900", [("Mom", "500"), ("Ann", "400")])
+    expect exact.stdout.contains("  Rent   Mom paid 500.00, Ann paid 400.00  900.00\n")
+    expect [part.exit_code, twice.exit_code, exact.exit_code] == [0, 0, 0]
+  })
+}
