@@ -50,6 +50,15 @@ pub fn close(family: Household, actual: Record) -> Statement {
       and every i in 0..needs.size { result.coverage[i].accounts_for(needs[i], actual) }
   }
 
+  // A bill that costs something is covered exactly when some money was paid for it.
+  claim if succeeds {
+    every row in result.coverage {
+      if row.need is :bill(bill) and bill.amount > 0 {
+        (row.uncovered == 0) == (actual.cents_on(row.need) > 0)
+      }
+    }
+  }
+
   // A task earns both time and cash only if one occasion was done and another hired.
   claim if succeeds {
     every need in needs {

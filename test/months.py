@@ -104,6 +104,11 @@ def check(family, record):
         made[entry["need"]] += times
         time_on[entry["need"]] += entry.get("hours", times * each)
         hours[entry["by"]] += entry.get("hours", times * each)
+    bills = {name: need["amount"] for name, need in needs.items() if need["type"] == "bill"}
+    unpaid = {name for name, listed in bills.items() if listed and not cost[name]}
+    for name in unpaid:
+        hired[name] = 0
+    paid = {(name, who): amount for (name, who), amount in paid.items() if name not in unpaid}
     missing = {name: need.get("times", 1) - hired[name] - made[name] for name, need in needs.items()}
     earns_both = any(cost[task] and not (hired[task] and made[task]) for task in +time_on)
     spent = sum(paid.values())
@@ -132,7 +137,10 @@ def check(family, record):
         for row in covered[:-1]
         for who, amount in re.findall(r"(\w+) paid ([\d,]+\.\d\d)", row[1])
     }
-    assert shown == dict(paid) and (not covered or number(covered[-1][1]) == spent)
+    assert shown == paid and (not covered or number(covered[-1][1]) == spent)
+    for name, how, *_ in covered[:-1]:
+        listed = [number(amount) for amount in re.findall(r", listed at ([\d,]+\.\d\d)$", how)]
+        assert listed == ([bills[name]] if name in bills and bills[name] != cost[name] else []), how
 
     def worth(time):
         return (time * family["hour_value"] + 50) // 100
