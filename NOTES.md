@@ -35,6 +35,7 @@ None.
     for less than that sibling's time is worth, with travel.
 13. Whatever is carried, no occasion is hired if a sibling who may do it has the hours left, and
     doing it would lower someone's burden and raise nobody's. The parent's cash counts as a burden.
+14. In a statement, a bill that's listed above 0 is covered only if some money was paid for it.
 
 ## Other rules
 - A plan pays a bill whole or not at all. To allow installments, list them as separate bills.

@@ -68,8 +68,11 @@ household's `month`, an optional [`repay`](#repaying-in-cash), and up to three l
 
 Entries add up. They may go against `only`, `paid_by`, a listed price or the hours that someone
 offered, and every hour earns credit. Cash is split as in a plan, and the settling payments allow
-for what was paid and sent. A bill with any entry is covered, and whatever is missing is "not
-recorded".
+for what was paid and sent. Whatever is missing is "not recorded".
+
+A bill with anything paid is covered, since it may have come in lower. If the total differs from the
+household's amount, its line ends with that amount, as in "Ann paid 130.00, listed at 100.00". A bill
+whose entries add up to 0.00 is treated as having none, unless it's listed at 0.
 
 A record is refused if it's for another month, names an unknown need or person, or uses a name that
 two needs share. It's also refused if a task is done and hired more often than its `times`, if one
@@ -146,8 +149,8 @@ statement:
   contributes more money than they offered, or less than nothing.
 - A sibling's time credit is the value of all their recorded hours, to the nearest cent, and cash is
   split as evenly as in a plan.
-- Whatever isn't recorded as done or paid for is uncovered. A bill counts as paid if it has any
-  entry, even one for less than its amount.
+- Whatever isn't recorded as done or paid for is uncovered. A bill is covered exactly when some
+  money was paid for it, even less than its amount. One that's listed at 0 needs only an entry.
 - No task is recorded more often than its `times`, and a task earns both time and cash only if one
   occasion is recorded as done and another as hired. An entry with `times` of 0 isn't counted, so
   with one of each, it can still add hours or money to that task.
@@ -206,7 +209,7 @@ only tested.
 - On small families, that a plan with amounts carried does as well as leaving the tasks where they'd
   be with none. It may not if the search gave up on a need.
 - Who gets an odd cent, the order of the repayments, and a statement's list of who did and who paid
-  what for each need. Printed statements are compared with a model, over runs of several months.
+  what for each need, with a bill's listed amount. Printed statements are compared with a model, over runs of several months.
 - That a higher `--effort` finds more, and that another project can add the library and call it.
 - Reading the JSON, the printed plan and statement, and the messages and exit code for bad input or
   failed output.

@@ -1,10 +1,10 @@
 Closing statement for Mom, 2027-03
 
 Covered needs
-  Rent      Mom paid 900.00                     900.00
-  Pills     Ann paid 130.00                     130.00
-  Shopping  Ann x3, hired x1, Ben paid 70.00     70.00
-  Total                                       1,100.00
+  Rent      Mom paid 900.00                      900.00
+  Pills     Ann paid 130.00, listed at 100.00    130.00
+  Shopping  Ann x3, hired x1, Ben paid 70.00      70.00
+  Total                                        1,100.00
 
 Shares, with an hour worth 20.00
   Who                Cash    Hours  Time credit  Burden  Carried  Load

@@ -197,9 +197,9 @@ test "a statement shows each payer, and money that bought no occasion" with scen
   with_tool(() => {
     expect close_with(actual).stdout.contains("""
       Covered needs
-        Rent      Ben paid 1,000.01, Mom paid 20.00  1,020.01
-        Shopping  Ann paid 15.00                        15.00
-        Total                                        1,035.01
+        Rent      Ben paid 1,000.01, Mom paid 20.00, listed at 900.00  1,020.01
+        Shopping  Ann paid 15.00                                          15.00
+        Total                                                          1,035.01
 
       """)
   })

@@ -10,7 +10,7 @@ pub data Spending { by: Text, amount: Money }
 pub data Outcome {
   need: Need,
   turns: List<Times>,  // How many each sibling did, in the household's order.
-  paid: Times,         // How many were hired out. For a bill that has any entry, it's 1.
+  paid: Times,         // How many were hired out. For a bill that's paid, it's 1.
   uncovered: Times,
   spending: List<Spending>,  // One for each payer, in the order that the record first names them.
 }
@@ -55,8 +55,9 @@ pub fn rows_of(actual: Record, family: Household) -> List<Outcome> fails Mistake
 
 // The entries are those for this need.
 fn row_of(need: Need, paid: [Paid], done: [Done], family: Household) -> Outcome {
+  cost: Money = paid.sum(entry => entry.amount)
   bought = match need {
-    :bill(_) => if paid.is_empty() { 0 } else { 1 }
+    :bill(bill) => if cost > 0 or (bill.amount == 0 and not paid.is_empty()) { 1 } else { 0 }
     :task(_) => paid.sum(entry => entry.times else 1)
   }
 
@@ -67,15 +68,17 @@ fn row_of(need: Need, paid: [Paid], done: [Done], family: Household) -> Outcome 
   }
 
   // An entry with `times` of 0 adds hours or money to an occasion that another entry records.
-  cost: Money = paid.sum(entry => entry.amount)
   if cost > 0 and done.any(entry => entry.has_hours()) and (bought == 0 or made == 0) {
     fail Mistake.time_and_cash(need.name())
   }
 
   turns = family.siblings.map(sibling => Times(times_by(sibling.name, done)))
-  spending = paid
+  var spending = paid
     .group_by(entry => entry.by)
     .map((payer, entries) => Spending { by: payer, amount: entries.sum(entry => entry.amount) })
+
+  // An unpaid bill is treated as having no entries.
+  if need is :bill(_) and bought == 0 { spending.clear() }
   Outcome { need, turns, paid: bought, uncovered: need.times() - recorded, spending }
 }
 

@@ -245,7 +245,8 @@ pub spec fn Record.has_sound_occasions(self, need: Need) -> Bool {
 
 pub spec fn Record.times_paid(self, need: Need) -> Int {
   entries = @paid.filter(entry => entry.need == need.name())
-  if need is :bill(_) { min(entries.size, 1) } else { entries.sum(entry => entry.times else 1) }
+  :bill(bill) = need else return entries.sum(entry => entry.times else 1)
+  if @cents_on(need) > 0 or (bill.amount == 0 and entries.size > 0) { 1 } else { 0 }
 }
 
 pub spec fn Record.cents_on(self, need: Need) -> Int {

@@ -96,6 +96,10 @@ fn recorded_by(family: Household, row: Outcome) -> Text {
   var parts = done_by(family, row.turns)
   if row.need is :task(_) and row.paid > 0 { parts.push("hired x{row.paid}") }
   for spent in row.spending { parts.push("{spent.by} paid {money(spent.amount)}") }
+  if row.need is :bill(bill) and row.cost() != bill.amount {
+    parts.push("listed at {money(bill.amount)}")
+  }
+
   parts.join(", ")
 }
 

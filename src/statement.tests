@@ -106,13 +106,13 @@ test "a record may go against only, paid_by, and a price or the lack of one" {
   closed = close(
     Household { ..march(), essential: [bill("Gas", 80, paid_by: "Ann"), taxes, call] },
     recorded(
-      [Paid { need: "Gas", by: "Ben", amount: 0 }, Paid { need: "Taxes", by: "Ben", amount: 75 }],
+      [Paid { need: "Gas", by: "Ben", amount: 5 }, Paid { need: "Taxes", by: "Ben", amount: 75 }],
       [Done { need: "Taxes", by: "Ben" }, Done { need: "Call", by: "Ben" }],
     ),
   )
 
   expect closed.hours() == [0, 4.25] and closed.missing() == ["Cable x1"]
-  expect closed.settling() == ["Mom pays Ben 75.00"]
+  expect closed.settling() == ["Mom pays Ben 80.00"]
 }
 
 test "an entry for no occasions still counts its money or hours" {
