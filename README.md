@@ -42,7 +42,7 @@ A bill or hired help is charged to the parent's account, unless its `paid_by` na
    - Nothing is hired if a sibling who may do it has the hours left, and doing it would lower
      someone's burden and raise nobody's. The parent's cash counts as a burden here.
    - With amounts carried, the tasks are also arranged as if nothing were, and the plan does at
-     least as well as leaving them there.
+     least as well as leaving them there, unless the search gave up on a need.
 
 Fitting tasks into hours is a hard search. Random families of up to four siblings and ten kinds of
 task nearly always get an exact answer in well under a second. When offers are tight, the search may
@@ -71,7 +71,7 @@ offered, and every hour earns credit. Cash is split as in a plan, and the settli
 for what was paid and sent. Whatever is missing is "not recorded".
 
 A bill with anything paid is covered, since it may have come in lower. If the total differs from the
-household's amount, its line ends with that amount, as in "Ann paid 130.00, listed at 100.00". A bill
+household's amount, that amount follows who paid, as in "Ann paid 130.00, listed at 100.00". A bill
 whose entries add up to 0.00 is treated as having none, unless it's listed at 0.
 
 A record is refused if it's for another month, names an unknown need or person, or uses a name that
@@ -209,7 +209,8 @@ only tested.
 - On small families, that a plan with amounts carried does as well as leaving the tasks where they'd
   be with none. It may not if the search gave up on a need.
 - Who gets an odd cent, the order of the repayments, and a statement's list of who did and who paid
-  what for each need, with a bill's listed amount. Printed statements are compared with a model, over runs of several months.
+  what for each need, with a bill's listed amount. Printed statements are compared with a model,
+  over runs of several months.
 - That a higher `--effort` finds more, and that another project can add the library and call it.
 - Reading the JSON, the printed plan and statement, and the messages and exit code for bad input or
   failed output.

@@ -47,6 +47,7 @@ pub fn improve(take rota: Rota, family: Household, effort: Size) -> Rota {
   usual = arrange(rota, family.without_carried(), effort)
   if is_as_good(steered, usual, family) { return steered }
 
+  // Hiring by the rules can leave even this worse, and then the tasks stay where they usually are.
   from_usual = arrange(usual, family, effort)
   if is_as_good(from_usual, usual, family) { from_usual } else { finish(usual, family, effort) }
 }

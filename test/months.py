@@ -109,14 +109,16 @@ def check(family, record):
     for name in unpaid:
         hired[name] = 0
     paid = {(name, who): amount for (name, who), amount in paid.items() if name not in unpaid}
-    missing = {name: need.get("times", 1) - hired[name] - made[name] for name, need in needs.items()}
-    earns_both = any(cost[task] and not (hired[task] and made[task]) for task in +time_on)
+    occasions = hired + made
+    missing = {name: need.get("times", 1) - occasions[name] for name, need in needs.items()}
+    has_both = [name for name in needs if time_on[name] and cost[name]]
+    earns_twice = any(not (hired[name] and made[name]) for name in has_both)
     spent = sum(paid.values())
     funds = parent["money"] + sum(sibling["money"] for sibling in siblings)
 
     ran = run(family, record)
     is_overworked = max(hours.values(), default=0) > most_hours
-    if spent > funds or min(missing.values()) < 0 or is_overworked or earns_both:
+    if spent > funds or min(missing.values()) < 0 or is_overworked or earns_twice:
         assert (ran.returncode, ran.stdout) == (2, "") and ran.stderr, ran
         return None
     assert ran.returncode == any(missing[need["name"]] for need in family["essential"]), ran
