@@ -55,6 +55,33 @@ test "an uncovered essential need is listed, and the exit code is 1" with scenar
   })
 }
 
+test "a task that no sibling may do is hired as far as the money goes" with scenarios {
+  input = """
+    \{"month": "2027-03", "hour_value": 20, "parent": \{"name": "Mom", "money": 0},
+     "siblings": [\{"name": "Ann", "money": 50, "hours": 10},
+                  \{"name": "Ben", "money": 50, "hours": 10}],
+     "essential": [
+       \{"type": "task", "name": "Bath", "hours": 1, "times": 3, "hire_price": 40, "only": []}]}
+    """
+
+  with_tool(() => {
+    ran = run_command("-", input: input)
+    expect ran.exit_code == 1 and ran.stdout.count("  40.00 of 50.00  0 of 10  ") == 2
+    expect ran.stdout.contains("  Bath   hired x2, charged to Mom  80.00\n")
+    expect ran.stdout.ends_with("""
+      Settling payments
+        Ann pays Mom  40.00
+        Ben pays Mom  40.00
+
+      Uncovered needs
+        Bath  ESSENTIAL  1 of 3, 40.00 to hire  not enough hours or money
+
+      Money offered and not spent: 20.00
+
+      """)
+  })
+}
+
 test "an empty month has a plan" with scenarios {
   input = """
     \{"month": "2027-02", "hour_value": 0, "parent": \{"name": "Dad", "money": 0},
@@ -151,6 +178,25 @@ test "the example's statement is printed, and either file can come from standard
     expect run_command("--close - march", input: march_record) == printed
     expect run_command("--close - -")
       == refusal("the household and the record can't both be read from standard input (see --help)")
+  })
+}
+
+test "with repay in the example's record, Ben repays Ann" with scenarios {
+  (above, _) = march_statement.utf8_lossy().cut_text("Carried to next month\n")
+  ending =
+    "Repayments\n  Ben repays Ann  50.00\n\nCarried to next month\n  Ann   30.00\n  Ben  -30.00\n"
+  with_tool(() => {
+    expect close_with(march_record.replace(`"month"`, `"repay": 50, "month"`), "200", "-200")
+      == CommandResult { stdout: above + ending }
+  })
+}
+
+test "only the last --close counts" with scenarios {
+  with_tool(() => {
+    scenarios.write_file("empty", `{"month": "2027-03"}`)
+    scenarios.write_file("record", march_record)
+    expect run_command("- --close empty --close record", input: march)
+      == CommandResult { stdout: march_statement.utf8_lossy() }
   })
 }
 
@@ -342,18 +388,24 @@ test "a name can't send control characters through a repayment" with scenarios {
 }
 
 // Mom offers 1,000.00, and Ann and Ben each offer 500.00 and 40 hours. Each argument is JSON.
-fn close_one_need(need: Str, fields: Str) -> CommandResult {
-  family = """
+fn month_with(essential: Str, optional: Str = "") -> Text {
+  """
     \{"month": "2027-03", "hour_value": 20, "parent": \{"name": "Mom", "money": 1000},
      "siblings": [\{"name": "Ann", "money": 500, "hours": 40},
                   \{"name": "Ben", "money": 500, "hours": 40}],
-     "essential": [{need}]}
+     "essential": [{essential}], "optional": [{optional}]}
     """
+}
 
+// The record has these fields after its month.
+fn close_month(family: Str, fields: Str) -> CommandResult {
   scenarios.write_file("record", `{"month": "2027-03", ` + fields + "}")
   run_command("- --close record", input: family)
 }
 
+fn close_one_need(need: Str, fields: Str) -> CommandResult { close_month(month_with(need), fields) }
+
+const rent = `{"type": "bill", "name": "Rent", "amount": 900}`
 const doctor = `{"type": "task", "name": "Doctor", "hours": 2, "times": 1, "hire_price": 60}`
 
 test "one visit can't earn both time and cash" with scenarios {
@@ -438,5 +490,97 @@ test "a bill that's paid at another amount is covered, and says what's listed" w
     exact = close_rent("900", [("Mom", "500"), ("Ann", "400")])
     expect exact.stdout.contains("  Rent   Mom paid 500.00, Ann paid 400.00  900.00\n")
     expect [part.exit_code, twice.exit_code, exact.exit_code] == [0, 0, 0]
+  })
+}
+
+test "a payment of 0.00 is only shown for a bill that's covered" with scenarios {
+  family = month_with(
+    rent + `, {"type": "bill", "name": "Water", "amount": 0}`,
+    optional: `{"type": "bill", "name": "Cable", "amount": 50}`,
+  )
+
+  with_tool(() => {
+    ran = close_month(family, """
+      "paid": [
+        \{"need": "Rent", "by": "Mom", "amount": 900}, \{"need": "Rent", "by": "Ann", "amount": 0},
+        \{"need": "Water", "by": "Ben", "amount": 12.50}, \{"need": "Cable", "by": "Ben", "amount": 0}]
+      """)
+
+    expect ran.exit_code == 0
+    expect ran.stdout.contains("""
+      Covered needs
+        Rent   Mom paid 900.00, Ann paid 0.00  900.00
+        Water  Ben paid 12.50, listed at 0.00   12.50
+        Total                                  912.50
+
+      """)
+
+    expect ran.stdout.contains("Settling payments\n  Mom pays Ben  12.50\n\n")
+    expect ran.stdout.contains("Uncovered needs\n  Cable  optional  50.00  not recorded\n\n")
+  })
+}
+
+test "help that was hired for 0.00 covers its occasions" with scenarios {
+  ride = `{"type": "task", "name": "Ride", "hours": 1, "times": 3, "hire_price": 20}`
+  with_tool(() => {
+    ran = close_one_need(ride, `"paid": [{"need": "Ride", "by": "Mom", "amount": 0, "times": 2}]`)
+    expect ran.exit_code == 1 and ran.stdout.contains("  Ride   hired x2, Mom paid 0.00  0.00\n")
+    expect ran.stdout.contains("  Ride  ESSENTIAL  1 of 3, 20.00 to hire  not recorded\n")
+  })
+}
+
+test "hours for no occasion earn credit, and cover nothing" with scenarios {
+  with_tool(() => {
+    ran = close_one_need(
+      doctor,
+      `"done": [{"need": "Doctor", "by": "Ben", "times": 0, "hours": 2}]`,
+    )
+    expect ran.exit_code == 1 and ran.stdout.contains("Covered needs\n  none\n")
+    expect ran.stdout.contains("  Doctor  ESSENTIAL  1 of 1, 60.00 to hire  not recorded\n")
+    expect ran.stdout.contains("  Ben    0.00 of 500.00  2 of 40        40.00   40.00    3%\n")
+    expect ran.stdout.ends_with("Carried to next month\n  Ann  -20.00\n  Ben   20.00\n")
+  })
+}
+
+test "if no sibling offers anything, hours earn credit but aren't carried or repaid"
+    with scenarios {
+  family = month_with(`{"type": "task", "name": "Visits", "hours": 1, "times": 30}`)
+    .replace(`"Ann", "money": 500, "hours": 40`, `"Ann", "money": 0, "hours": 0, "carried": 50`)
+    .replace(`"Ben", "money": 500, "hours": 40`, `"Ben", "money": 0, "hours": 0, "carried": -50`)
+
+  with_tool(() => {
+    ran = close_month(family, """
+      "done": [\{"need": "Visits", "by": "Ann", "times": 18},
+               \{"need": "Visits", "by": "Ben", "times": 12}], "repay": 100
+      """)
+
+    expect ran.exit_code == 0 and not ran.stdout.contains("Repayments")
+    expect ran.stdout.contains(
+      "  Ann      0.00 of 0.00  18 of 0       360.00  360.00    50.00     -\n"
+    )
+    expect ran.stdout.contains(
+      "  Ben      0.00 of 0.00  12 of 0       240.00  240.00   -50.00     -\n"
+    )
+    expect ran.stdout.ends_with("Carried to next month\n  Ann   50.00\n  Ben  -50.00\n")
+  })
+}
+
+test "a record is refused for its entries first, then its occasions, its hours and its spending"
+    with scenarios {
+  (who, times, hours, message) = each(
+    ("Bo", 2, 744, "done[0] is by Bo, who isn't a sibling"),
+    ("Ben", 2, 744, "Doctor is done or hired 2 times, but the household lists 1"),
+    ("Ben", 1, 744, "Ben has 745.00 hours recorded, but the most is 744"),
+    ("Ben", 1, 2, "what was paid is 3,000.00 more than the whole family offered"),
+  )
+
+  fields = """
+    "paid": [\{"need": "Rent", "by": "Mom", "amount": 5000}],
+    "done": [\{"need": "Doctor", "by": "{who}", "times": {times}, "hours": {hours}},
+             \{"need": "Doctor", "by": "Ben", "times": 0, "hours": 1}]
+    """
+
+  with_tool(() => {
+    expect close_month(month_with("{doctor}, {rent}"), fields) == refusal(message)
   })
 }
