@@ -1,10 +1,9 @@
 // Shifts tasks among the siblings and hired help, to make the loads lighter and more even. It never
 // changes what's covered.
-import ./cash { Stake }
 import ./hiring
-import ./household { Household, Hours }
-import ./rota { Rota }
-import ./shares
+import ./household { Household }
+import ./rota { Given, Rota }
+import ./strain
 
 // In a chain of shifts, each receiver passes something else on, so a swap is a chain of two.
 const longest_chain = 3
@@ -17,9 +16,6 @@ const strain_effort = 50
 
 // Trimming searches once for each source in every plan, so each search gets less of the effort.
 const trim_divisor = 10
-
-// Lifting negative loads adds less than 1/lift_divisor to how heavy any other load seems.
-const lift_divisor = 100.0
 
 // Some occasions of one job, going from one source to another.
 data Shift { job: Size, from: Size, to: Size, count: Size }
@@ -45,17 +41,18 @@ pub fn improve(take rota: Rota, family: Household, effort: Size) -> Rota {
   if family.siblings.all(sibling => sibling.carried == 0) { return steered }
 
   usual = arrange(rota, family.without_carried(), effort)
-  if is_as_good(steered, usual, family) { return steered }
+  if is_as_good(steered.given(), usual.given(), family) { return steered }
 
   // Hiring by the rules can leave even this worse, and then the tasks stay where they usually are.
   from_usual = arrange(usual, family, effort)
-  if is_as_good(from_usual, usual, family) { from_usual } else { finish(usual, family, effort) }
+  if is_as_good(from_usual.given(), usual.given(), family) { return from_usual }
+  finish(usual, family, effort)
 }
 
 // Spreading the hours more evenly doesn't make up for heavier burdens here.
-fn is_as_good(one: Rota, other: Rota, family: Household) -> Bool {
-  strain(family, one.used) <= strain(family, other.used)
-    and strain(family, one.used, with_hours: false) <= strain(family, other.used, with_hours: false)
+fn is_as_good(one: Given, other: Given, family: Household) -> Bool {
+  strain.of(one, family) <= strain.of(other, family)
+    and strain.of(one, family, with_hours: false) <= strain.of(other, family, with_hours: false)
 }
 
 fn arrange(take rota: Rota, family: Household, effort: Size) -> Rota {
@@ -87,7 +84,7 @@ fn finish(take rota: Rota, family: Household, effort: Size) -> Rota {
 // single shifts.
 fn Balancer.pursue(edit self, aim: Aim) {
   @aim = aim
-  @strain = @strain_of(@rota.used)
+  @strain = @strain_of(@rota.given())
 
   // Longer chains are far more numerous, so they wait until shorter ones have done what they can.
   var length = 1
@@ -100,8 +97,8 @@ fn Balancer.pursue(edit self, aim: Aim) {
   }
 }
 
-fn Balancer.strain_of(self, used: [Size]) -> F64 {
-  strain(@family, used, with_parent: @aim != :hire_cheap_help)
+fn Balancer.strain_of(self, given: Given) -> F64 {
+  strain.of(given, @family, with_parent: @aim != :hire_cheap_help)
 }
 
 // Whether a shift suits the aim, as part of a change that leaves this many cents spent.
@@ -122,71 +119,6 @@ fn Balancer.allows(self, shift: Shift, spent: Size) -> Bool {
 // Whether a source is a sibling whose time for a job can't be hired for less than it's worth.
 fn Balancer.is_worth_doing(self, job: Size, source: Size) -> Bool {
   source != @rota.purse() and not hiring.is_cheap(@rota.jobs[job], source, @family)
-}
-
-// The sum of each person's burden, weighted by their load. Of two plans that cost the same, the
-// more even one has less strain, and of two that are as even, the cheaper one has. `used` is a
-// Rota's.
-pub fn strain(
-  family: Household,
-  used: [Size],
-  with_parent: Bool = true,
-  with_hours: Bool = true,
-) -> F64 {
-  hours = used[..family.siblings.size].map(hundredths => Hours.units(hundredths))
-  stakes = shares.stakes_for(family, hours)
-  spent = used[family.siblings.size]
-  from_parent = min(spent, family.parent.money.units)
-
-  lift = lift_for(family, stakes)
-
-  // The parent counts too, or their spare money would buy help at any price.
-  var total = 0.0
-  if with_parent {
-    total += strain_on(from_parent, family.parent.money.units, 0, lift)
-  }
-
-  for at, cents in cash.split(spent - from_parent, stakes) {
-    carried = family.siblings[at].carried.units
-    total += strain_on(cents + stakes[at].credit - carried, stakes[at].capacity, carried, lift)
-
-    // Where cash evens out the burdens either way, this small term spreads the hours as well.
-    if with_hours {
-      total += weighted(used[at], family.siblings[at].hours.units) / 100.0
-    }
-  }
-
-  total
-}
-
-// How far below zero the lowest load starts. It's 0 when nobody is behind.
-fn lift_for(family: Household, stakes: [Stake]) -> F64 {
-  var lift = 0.0
-  for at, sibling in family.siblings {
-    if sibling.carried < 0 and stakes[at].capacity > 0 {
-      lift = max(lift, F64(-sibling.carried.units) / F64(stakes[at].capacity))
-    }
-  }
-
-  lift
-}
-
-// Weighting by a negative load would reward needless travel and dear help, so every load is lifted
-// alike until none is negative. By itself, a large lift would put saving ahead of evenness for the
-// whole family, so the burden that's above a load of zero is counted again, far more heavily.
-fn strain_on(burden: Int, capacity: Int, carried: Int, lift: F64) -> F64 {
-  if burden == 0 { return 0.0 }
-
-  start = F64(carried) / F64(capacity)
-  above_zero = max(burden + min(carried, 0), 0)
-  weighted(burden, capacity, start + lift)
-    + lift * lift_divisor * weighted(above_zero, capacity, max(start, 0.0))
-}
-
-// How much giving this adds to the square of a load that begins at `start`, times the offer.
-fn weighted(given: Int, offered: Int, start: F64 = 0.0) -> F64 {
-  if given == 0 { return 0.0 }
-  F64(given) * F64(given) / F64(offered) + 2.0 * start * F64(given)
 }
 
 // Tries each way to continue `chain` from a source, until it has `length` shifts.
@@ -283,7 +215,7 @@ fn Balancer.try_shifts(edit self, shifts: [Shift]) -> Bool {
   if not shifts.all(shift => @allows(shift, used[@rota.purse()])) { return false }
 
   @effort_left -= used.size * strain_effort
-  after = @strain_of(used)
+  after = @strain_of(@rota.given_for(used))
   if after >= @strain { return false }
 
   @strain = after

@@ -1,9 +1,9 @@
 // The rules for hired help that outrank the strain, which by itself can get them wrong.
-import ./balance
-import ./household { Household, Hours, Money }
+import ./household { Household, Money }
 import ./packing { Job }
-import ./rota { Rota }
+import ./rota { Given, Rota }
 import ./shares
+import ./strain
 
 // Whether hiring out one occasion costs less than this sibling's time for it is worth, with travel.
 pub fn is_cheap(job: Job, sibling: Size, family: Household) -> Bool {
@@ -46,12 +46,12 @@ pub fn correct(edit rota: Rota, family: Household) -> Bool {
 fn better_than_help(rota: Rota, job: Size, family: Household) -> Size? {
   var best: Size? = none, least = F64.infinity()
   for sibling in 0..family.siblings.size {
-    used = rota.used_after_move(job, rota.purse(), sibling) else continue
-    if not is_lighter(burdens(used, family), burdens(rota.used, family)) { continue }
+    done = rota.given_after_move(job, rota.purse(), sibling) else continue
+    if not is_lighter(burdens(done, family), burdens(rota.given(), family)) { continue }
 
-    strain = balance.strain(family, used)
-    if strain < least {
-      least = strain
+    after = strain.of(done, family)
+    if after < least {
+      least = after
       best = sibling
     }
   }
@@ -59,10 +59,9 @@ fn better_than_help(rota: Rota, job: Size, family: Household) -> Size? {
   best
 }
 
-// Each sibling's burden, and then the parent's cash. `used` is a Rota's.
-fn burdens(used: [Size], family: Household) -> List<Money> {
-  hours = used[..family.siblings.size].map(hundredths => Hours.units(hundredths))
-  divided = shares.divide(family, Money.units(used[family.siblings.size]), hours)
+// Each sibling's burden, and then the parent's cash.
+fn burdens(given: Given, family: Household) -> List<Money> {
+  divided = shares.divide(family, given.money, given.hours)
   divided.siblings.map(share => share.burden()) + [divided.parent]
 }
 
@@ -72,14 +71,17 @@ fn is_lighter(one: [Money], other: [Money]) -> Bool {
 
 // If the parent can only pay a part, it depends on what paying the rest does to the siblings.
 fn should_hire(rota: Rota, job: Size, sibling: Size, family: Household) -> Bool {
-  used = rota.used_after_move(job, sibling, rota.purse()) else return false
-  if not is_cheap(rota.jobs[job], sibling, family) { return false }
+  if rota.counts[job][sibling] == 0 or not is_cheap(rota.jobs[job], sibling, family) {
+    return false
+  }
+
+  hired = rota.given_after_move(job, sibling, rota.purse()) else return false
 
   cents = parent_can_add(rota, family)
   if rota.jobs[job].cost(rota.purse()) <= cents { return true }
   cents > 0
-    and balance.strain(family, used, with_parent: false)
-      < balance.strain(family, rota.used, with_parent: false)
+    and strain.of(hired, family, with_parent: false)
+      < strain.of(rota.given(), family, with_parent: false)
 }
 
 // The cents that the parent offered and hasn't spent, or 0 if money is held.

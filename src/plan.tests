@@ -1,7 +1,8 @@
 import random
-import ./balance
 import ./household { Amount, Bill, Carried, Hours, Mistake, Name, Need, Sibling, Task, Times }
 import ./samples { bill, carrying, family, sibling, task }
+import ./rota { Given }
+import ./strain
 
 test "a family with no siblings or no needs has a plan" {
   expect make(family([], [])).coverage.is_empty()
@@ -191,7 +192,7 @@ test "hours and money are saved even where no chain of shifts or trade leads the
     hour_value: 25,
   }
 
-  expect all_given(make(home)) == Left { hours: [9, 6, 6.5], money: 420 }
+  expect all_given(make(home)) == Given { hours: [9, 6, 6.5], money: 420 }
 }
 
 fn at_25_an_hour(siblings: List<Sibling>, needs: List<Need>, carried: [Carried]) -> Household {
@@ -487,12 +488,6 @@ test "optional needs never change what's essential, even when the search gives u
   }
 }
 
-fn strain_of(made: Plan, home: Household) -> F64 {
-  var used = made.shares.map(share => Size(share.hours.units))
-  used.push(total_cost(made.coverage).units)
-  balance.strain(home, used)
-}
-
 // What an arrangement leaves, and the price of all the cheap help that it passes over.
 data Arranged { left: Left, passed_over: Money = 0 }
 
@@ -516,13 +511,20 @@ fn least_strain(made: Plan, home: Household) -> F64 {
     has_parent_money = home.funds() - state.left.money < home.parent.money
     if has_parent_money and state.passed_over > allowed { continue }
 
-    strain = strain_leaving(state.left, home)
-    if strain < least and not states.any(other => leaves_more(other.left, state.left)) {
-      least = strain
+    measured = strain.of(given_leaving(state.left, home), home)
+    if measured < least and not states.any(other => leaves_more(other.left, state.left)) {
+      least = measured
     }
   }
 
   least
+}
+
+fn given_leaving(left: Left, home: Household) -> Given {
+  Given {
+    hours: List.filled_by(left.hours.size, at => home.siblings[at].hours - left.hours[at]),
+    money: home.funds() - left.money,
+  }
 }
 
 fn leaves_more(one: Left, other: Left) -> Bool {
@@ -556,7 +558,7 @@ test "balancing nearly always finds the best arrangement for a small family" {
     if home.siblings.size < 2 or occasions.size < 4 or not made.uncovered().is_empty() { continue }
 
     tried += 1
-    if strain_of(made, home) > least_strain(made, home) * 1.001 { missed += 1 }
+    if strain.of(all_given(made), home) > least_strain(made, home) * 1.001 { missed += 1 }
   }
 
   // In these three, the better arrangement takes several shifts at once that don't form a chain.
@@ -599,20 +601,21 @@ fn mixed_task(edit rng: random.Rng, quarters: Int, times: Int) -> Need {
   })
 }
 
-// What could be left of `start` after covering just what the plan covers, in every way there is.
-fn ways_to_cover(made: Plan, home: Household, start: Left) -> Set<Left> {
-  var states = Set.of([start])
+// Whether the plan's needs can be covered with just what it has the family give, and with no less.
+fn has_nothing_to_save(made: Plan, home: Household) -> Bool {
+  given = all_given(made)
+  var states = Set.of([Left { hours: given.hours, money: given.money }])
   for row in made.coverage {
     for _ in 0..row.need.times() - row.uncovered {
       states = after_one(row.need, home, states, true)
     }
   }
 
-  states
+  states.keys() == [Left { hours: home.siblings.map(_ => Hours.units(0)), money: 0 }]
 }
 
-fn all_given(made: Plan) -> Left {
-  Left { hours: made.shares.map(share => Hours(share.hours)), money: total_cost(made.coverage) }
+fn all_given(made: Plan) -> Given {
+  Given { hours: made.shares.map(share => Hours(share.hours)), money: total_cost(made.coverage) }
 }
 
 test "no hours or money could be saved without adding to someone's hours or to the spending" {
@@ -620,17 +623,8 @@ test "no hours or money could be saved without adding to someone's hours or to t
   for _ in 0..3000 {
     home = if rng.chance(0.8) { mixed_family(edit rng) } else { small_family(edit rng) }
     made = make(home)
-    nothing = Left { hours: home.siblings.map(_ => Hours.units(0)), money: 0 }
-    expect ways_to_cover(made, home, all_given(made)).keys() == [nothing]
+    expect has_nothing_to_save(made, home)
   }
-}
-
-fn strain_leaving(left: Left, home: Household) -> F64 {
-  var used =
-    List.filled_by(left.hours.size, at => Size((home.siblings[at].hours - left.hours[at]).units))
-
-  used.push((home.funds() - left.money).units)
-  balance.strain(home, used)
 }
 
 // Of 1,000 families whose needs are all covered, how many have 5% more strain than they need to.
@@ -643,7 +637,7 @@ fn count_misses(is_carrying: Bool) -> Int {
     if not made.uncovered().is_empty() { continue }
 
     tried += 1
-    if strain_of(made, home) > least_strain(made, home) * 1.05 { missed += 1 }
+    if strain.of(all_given(made), home) > least_strain(made, home) * 1.05 { missed += 1 }
   }
 
   missed
@@ -677,8 +671,7 @@ test "whatever is carried, the same needs are covered, and nothing could be save
     expect made.uncovered().map(row => (row.need, row.uncovered, row.reason))
       == usual.uncovered().map(row => (row.need, row.uncovered, row.reason))
 
-    nothing = Left { hours: home.siblings.map(_ => Hours.units(0)), money: 0 }
-    expect ways_to_cover(made, home, all_given(made)).keys() == [nothing]
+    expect has_nothing_to_save(made, home)
     if made.coverage != usual.coverage { steered += 1 }
   }
 
@@ -689,20 +682,26 @@ test "whatever is carried, another hour or another 10.00 never lowers the strain
   var rng = random.new(9)
   for _ in 0..3000 {
     home = with_random_carry(edit rng, mixed_family(edit rng))
-    limits = home.siblings.map(person => person.hours.units) + [home.funds().units]
-    used = limits.map(limit => Size(rng.below(limit + 1)))
-    for source, limit in limits {
-      var more = copy used
-      more[source] += if source < home.siblings.size { 100 } else { 1000 }
-      if more[source] <= limit {
-        expect balance.strain(home, more) > balance.strain(home, used)
+    given = Given {
+      hours: home.siblings.map(person => Hours.units(rng.below(person.hours.units + 1))),
+      money: Money.units(rng.below(home.funds().units + 1)),
+    }
+
+    for at, person in home.siblings {
+      var longer = copy given
+      longer.hours[at] += 1
+      if longer.hours[at] <= person.hours {
+        expect strain.of(longer, home) > strain.of(given, home)
       }
     }
+
+    dearer = Given { ..given, money: given.money + 10 }
+    if dearer.money <= home.funds() { expect strain.of(dearer, home) > strain.of(given, home) }
   }
 }
 
 // Each sibling's burden and then the parent's cash, for these hours and this spending.
-fn burdens_for(given: Left, home: Household) -> List<Money> {
+fn burdens_for(given: Given, home: Household) -> List<Money> {
   divided = shares.divide(home, given.money, given.hours)
   divided.siblings.map(share => share.burden()) + [divided.parent]
 }
@@ -719,7 +718,7 @@ test "with amounts carried, a plan does as well as leaving the tasks where they'
     home = with_random_carry(edit rng, even)
     made = make(home)
     usual = make(even)
-    expect strain_of(made, home) <= strain_of(usual, home)
+    expect strain.of(all_given(made), home) <= strain.of(all_given(usual), home)
     expect not is_lighter(burdens_for(all_given(usual), home), burdens_for(all_given(made), home))
   }
 }

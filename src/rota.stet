@@ -1,5 +1,5 @@
 // The jobs that have been taken on so far, and where each occasion goes.
-import ./household { Need, Sibling }
+import ./household { Hours, Money, Need, Sibling }
 import ./packing { Counts, Job }
 
 // The sources are each sibling's time, in hundredths of an hour, and then the purse, in cents.
@@ -8,6 +8,12 @@ pub type Rota {
   pub readonly used: List<Size>,
   pub readonly jobs: List<Job> = [],  // Each counts only the occasions that are covered.
   pub readonly counts: Counts = [],
+}
+
+// What an arrangement asks of the family.
+pub data Given {
+  hours: List<Hours>,  // Each sibling's, with travel, in the household's order.
+  money: Money,        // All that's spent, whoever pays it.
 }
 
 // Whether all of a job was taken on, and if not, whether the rest is known not to fit.
@@ -28,6 +34,16 @@ pub fn Rota.new(siblings: [Sibling], cents: Size) -> Rota {
 pub fn Rota.purse(self) -> Size { @limits.size - 1 }
 
 pub fn Rota.room(self, source: Size) -> Size { @limits[source] - @used[source] }
+
+pub fn Rota.given(self) -> Given { @given_for(@used) }
+
+// What would be given if the rota took this much from each source.
+pub fn Rota.given_for(self, used: [Size]) -> Given {
+  Given {
+    hours: used[..@purse()].map(hundredths => Hours.units(hundredths)),
+    money: Money.units(used[@purse()]),
+  }
+}
 
 // Takes on as many of the job's occasions as can fit. Earlier jobs may be moved to make room, but
 // they're never dropped.
@@ -104,14 +120,14 @@ pub fn Rota.move(edit self, job: Size, from: Size, to: Size, count: Size) {
   @put(job, to, count)
 }
 
-// What `used` would be with one occasion moved, or none if there's none to move or it can't fit.
-pub fn Rota.used_after_move(self, job: Size, from: Size, to: Size) -> List<Size>? {
+// What would be given with one occasion moved, or none if there's none to move or it can't fit.
+pub fn Rota.given_after_move(self, job: Size, from: Size, to: Size) -> Given? {
   if @jobs[job].most_that_fit(to, @room(to), @counts[job][from]) == 0 { return none }
 
   var used = copy @used
   used[from] -= @jobs[job].cost(from)
   used[to] += @jobs[job].cost(to)
-  used
+  @given_for(used)
 }
 
 // Takes on what fits without moving anything, which is all that most months need.
