@@ -1,38 +1,19 @@
-// Shifts tasks among the siblings and hired help, to make the loads lighter and more even. It never
-// changes what's covered.
+// The passes that make the loads lighter and more even, in their order. None of them changes what's
+// covered. Each rule is kept by one of them:
+// - The loads are light and even: `Shifter.pursue`, which lowers the strain.
+// - No hours or money could be saved for free: `Rota.trim`.
+// - No cheap help is passed over, and no needless help is hired: `hiring.apply_rules`.
+// - What's carried doesn't make the plan worse: `improve`, which compares whole arrangements.
+//
+// A shift can break the second and third rules, so every arrangement ends with `save_and_rehire`.
 import ./hiring
 import ./household { Household }
 import ./rota { Given, Rota }
+import ./shifts { Shifter }
 import ./strain
-
-// In a chain of shifts, each receiver passes something else on, so a swap is a chain of two.
-const longest_chain = 3
-
-// The most occasions of a task that one shift moves, unless it's to make room in a trade.
-const largest_lot = 3
-
-// Splitting the cash looks at each sibling about this many times.
-const strain_effort = 50
 
 // Trimming searches once for each source in every plan, so each search gets less of the effort.
 const trim_divisor = 10
-
-// Some occasions of one job, going from one source to another.
-data Shift { job: Size, from: Size, to: Size, count: Size }
-
-// What a round of shifts is for.
-type Aim =
-  | lighten_all      // Anything may move, and everyone's load counts.
-  | hire_cheap_help  // The parent's load is left out, so no dear help may be hired.
-  | keep_cheap_help  // It counts again, but can't be lightened by passing cheap help over.
-
-type Balancer {
-  family: read Household,
-  rota: Rota,
-  effort_left: Int,
-  aim: Aim = :lighten_all,
-  strain: F64 = 0.0,  // As the aim measures it.
-}
 
 // Finds a good arrangement, which isn't always the best. What's carried can lead the shifts to a
 // dead end, so the arrangement that the family would have with nothing carried is the one to beat.
@@ -43,10 +24,12 @@ pub fn improve(take rota: Rota, family: Household, effort: Size) -> Rota {
   usual = arrange(rota, family.without_carried(), effort)
   if is_as_good(steered.given(), usual.given(), family) { return steered }
 
-  // Hiring by the rules can leave even this worse, and then the tasks stay where they usually are.
   from_usual = arrange(usual, family, effort)
   if is_as_good(from_usual.given(), usual.given(), family) { return from_usual }
-  finish(usual, family, effort)
+
+  // Hiring by the rules can leave even that worse. Then the tasks stay where they usually are, but
+  // what's carried changes who pays, so the rules for hiring have to be applied again.
+  save_and_rehire_until_stable(usual, family, effort)
 }
 
 // Spreading the hours more evenly doesn't make up for heavier burdens here.
@@ -55,170 +38,37 @@ fn is_as_good(one: Given, other: Given, family: Household) -> Bool {
     and strain.of(one, family, with_hours: false) <= strain.of(other, family, with_hours: false)
 }
 
+// Evens out the loads, and then keeps the rules for saving and hiring.
 fn arrange(take rota: Rota, family: Household, effort: Size) -> Rota {
-  var state = Balancer { family, rota, effort_left: effort }
-  state.pursue(:lighten_all)
-  if hiring.is_passing_over(state.rota, family) {
-    state.pursue(:hire_cheap_help)
-    state.pursue(:keep_cheap_help)  // The siblings' lighter loads may no longer justify dear help.
+  var shifter = Shifter.new(rota, family, effort)
+  shifter.pursue(:lighten_all)
+
+  // The strain counts the parent's load, so it may have spared their money at the siblings' cost.
+  if hiring.is_passing_over(shifter.rota, family) {
+    shifter.pursue(:hire_cheap_help)
+
+    // The siblings' lighter loads may no longer justify dear help.
+    shifter.pursue(:keep_cheap_help)
   }
 
-  // Some savings take many changes at once, which only the exact search finds.
-  state.rota.trim(effort / trim_divisor)
-  if not hiring.correct(edit state.rota, family) { return state.rota }
+  has_rehired = save_and_rehire(edit shifter.rota, family, effort)
+  if not has_rehired { return shifter.rota }
 
-  state.pursue(:keep_cheap_help)
-  finish(state.rota, family, effort)
+  // A change in what's hired can leave the loads uneven, so they get one more round of shifts.
+  shifter.pursue(:keep_cheap_help)
+  save_and_rehire_until_stable(shifter.rota, family, effort)
+}
+
+// Makes the savings that take many changes at once, which only the exact search finds, and then
+// applies the rules for hiring. Returns whether those changed anything.
+fn save_and_rehire(edit rota: Rota, family: Household, effort: Size) -> Bool {
+  rota.trim(effort / trim_divisor)
+  hiring.apply_rules(edit rota, family)
 }
 
 // A saving can call for a change in what's hired, which can allow another saving. Each change
 // lowers the total of the burdens, or keeps it and saves hours, so this ends.
-fn finish(take rota: Rota, family: Household, effort: Size) -> Rota {
-  loop {
-    rota.trim(effort / trim_divisor)
-    if not hiring.correct(edit rota, family) { return rota }
-  }
-}
-
-// Stops when no chain of shifts or trade lowers the strain. Once the effort is spent, it only tries
-// single shifts.
-fn Balancer.pursue(edit self, aim: Aim) {
-  @aim = aim
-  @strain = @strain_of(@rota.given())
-
-  // Longer chains are far more numerous, so they wait until shorter ones have done what they can.
-  var length = 1
-  while length <= longest_chain {
-    before = @strain
-    var chain = List<Shift>()
-    for source in 0..@rota.limits.size { @try_chains(edit chain, source, length) }
-    if length == 2 { @try_trades() }
-    length = if @strain < before { 1 } else { length + 1 }
-  }
-}
-
-fn Balancer.strain_of(self, given: Given) -> F64 {
-  strain.of(given, @family, with_parent: @aim != :hire_cheap_help)
-}
-
-// Whether a shift suits the aim, as part of a change that leaves this many cents spent.
-fn Balancer.allows(self, shift: Shift, spent: Size) -> Bool {
-  match @aim {
-    :lighten_all => true
-
-    // Dear help mustn't be hired by way of a sibling who lives further off, either.
-    :hire_cheap_help =>
-      not @is_worth_doing(shift.job, shift.from) or @is_worth_doing(shift.job, shift.to)
-
-    :keep_cheap_help => shift.to == @rota.purse()
-      or @is_worth_doing(shift.job, shift.to)
-      or spent >= @family.parent.money.units
-  }
-}
-
-// Whether a source is a sibling whose time for a job can't be hired for less than it's worth.
-fn Balancer.is_worth_doing(self, job: Size, source: Size) -> Bool {
-  source != @rota.purse() and not hiring.is_cheap(@rota.jobs[job], source, @family)
-}
-
-// Tries each way to continue `chain` from a source, until it has `length` shifts.
-fn Balancer.try_chains(edit self, edit chain: List<Shift>, from: Size, length: Size) {
-  for shift in shifts_from(@rota, from) {
-    if length > 1 and @effort_left <= 0 { return }
-    if chain.any(earlier => earlier.job == shift.job) { continue }
-
-    chain.push(shift)
-    if chain.size < length {
-      @try_chains(edit chain, shift.to, length)
-    } else {
-      while @try_shifts(chain) {}
-    }
-
-    chain.truncate(chain.size - 1)
-  }
-}
-
-// In a trade, whoever receives a shift passes on any number of other occasions, as in one long stay
-// for a month of errands. They all go to one place, which may be where the shift came from.
-fn Balancer.try_trades(edit self) {
-  for from in 0..@rota.limits.size {
-    for first in shifts_from(@rota, from) {
-      for onward in 0..@rota.limits.size {
-        if onward == first.to { continue }
-        while @effort_left > 0 and @try_trade(first, onward) {}
-      }
-    }
-  }
-}
-
-// Passes on one more occasion at a time, and makes the first such trade that lowers the strain.
-fn Balancer.try_trade(edit self, first: Shift, onward: Size) -> Bool {
-  @effort_left -= @rota.jobs.size
-  var room = @rota.room(onward)
-  if onward == first.from { room += first.count * @rota.jobs[first.job].cost(onward) }
-
-  var trade: List<Shift> = [first]
-  for job in jobs_to_pass(@rota, first.to, onward) {
-    most = @rota.jobs[job].most_that_fit(onward, room, @rota.counts[job][first.to])
-    if job == first.job or most == 0 { continue }
-
-    trade.push(Shift { job, from: first.to, to: onward, count: 0 })
-    for count in 1..=most {
-      trade[trade.size - 1].count = count
-      @effort_left -= trade.size
-      if @try_shifts(trade) { return true }
-    }
-
-    room -= most * @rota.jobs[job].cost(onward)
-  }
-
-  false
-}
-
-// The jobs that one source could pass to another. The first frees the most for what it takes up.
-fn jobs_to_pass(rota: Rota, from: Size, to: Size) -> List<Size> {
-  var jobs = List<Size>()
-  for at, job in rota.jobs {
-    if rota.counts[at][from] > 0 and job.costs[to] is not none { jobs.push(at) }
-  }
-
-  // Only free help costs nothing, and then the other cost doesn't, so this is never 0/0.
-  jobs.sort_by(at => F64(rota.jobs[at].cost(to)) / F64(rota.jobs[at].cost(from)))
-  jobs
-}
-
-// Every shift out of a source, whether or not there's room for it.
-fn shifts_from(rota: Rota, from: Size) -> List<Shift> {
-  var shifts = List<Shift>()
-  for job, row in rota.counts {
-    for count in 1..=min(row[from], largest_lot) {
-      for to, cost in rota.jobs[job].costs {
-        if to != from and cost is not none { shifts.push(Shift { job, from, to, count }) }
-      }
-    }
-  }
-
-  shifts
-}
-
-// Makes these shifts, which are of different jobs, if together they fit and lower the strain.
-fn Balancer.try_shifts(edit self, shifts: [Shift]) -> Bool {
-  @effort_left -= @rota.used.size
-  var used = copy @rota.used
-  for shift in shifts {
-    if @rota.counts[shift.job][shift.from] < shift.count { return false }
-    used[shift.from] -= shift.count * @rota.jobs[shift.job].cost(shift.from)
-    used[shift.to] += shift.count * @rota.jobs[shift.job].cost(shift.to)
-  }
-
-  if shifts.any(shift => used[shift.to] > @rota.limits[shift.to]) { return false }
-  if not shifts.all(shift => @allows(shift, used[@rota.purse()])) { return false }
-
-  @effort_left -= used.size * strain_effort
-  after = @strain_of(@rota.given_for(used))
-  if after >= @strain { return false }
-
-  @strain = after
-  for shift in shifts { @rota.move(shift.job, shift.from, shift.to, shift.count) }
-  true
+fn save_and_rehire_until_stable(take rota: Rota, family: Household, effort: Size) -> Rota {
+  while save_and_rehire(edit rota, family, effort) {}
+  rota
 }

@@ -24,21 +24,28 @@ pub fn is_passing_over(rota: Rota, family: Household) -> Bool {
   false
 }
 
-// Hires cheap help with what the parent has left, and drops help that relieves nobody. Returns
+// Drops help that relieves nobody, and hires cheap help with what the parent has left. Returns
 // whether anything changed.
-pub fn correct(edit rota: Rota, family: Household) -> Bool {
+pub fn apply_rules(edit rota: Rota, family: Household) -> Bool {
   before = copy rota.counts
   for job in 0..rota.jobs.size {
-    while better_than_help(rota, job, family) is some(sibling) {
-      rota.move(job, rota.purse(), sibling, 1)
-    }
-
-    for sibling in 0..family.siblings.size {
-      while should_hire(rota, job, sibling, family) { rota.move(job, sibling, rota.purse(), 1) }
-    }
+    drop_needless_help(edit rota, job, family)
+    hire_cheap_help(edit rota, job, family)
   }
 
   rota.counts != before
+}
+
+fn drop_needless_help(edit rota: Rota, job: Size, family: Household) {
+  while better_than_help(rota, job, family) is some(sibling) {
+    rota.move(job, rota.purse(), sibling, 1)
+  }
+}
+
+fn hire_cheap_help(edit rota: Rota, job: Size, family: Household) {
+  for sibling in 0..family.siblings.size {
+    while should_hire(rota, job, sibling, family) { rota.move(job, sibling, rota.purse(), 1) }
+  }
 }
 
 // A sibling who could take over a hired occasion, lowering someone's burden and raising nobody's.
