@@ -23,7 +23,7 @@ pub fn essentials(family: Household, effort: Size) -> Cover {
   }
 
   loop {
-    if cover.is_money_held(family) { cover.rota.hold_money(effort) }
+    if cover.should_hold_money(family) { cover.rota.hold_money(effort) }
     if not cover.is_all_held(family) { return cover }
 
     // Saving money and balancing can free the room that the search didn't find. So they're done
@@ -36,11 +36,10 @@ pub fn essentials(family: Household, effort: Size) -> Cover {
 
 // Adds the optional needs to a cover of the essential ones.
 pub fn Cover.add_optional(edit self, family: Household, effort: Int) {
-  is_money_held = @is_money_held(family)
   is_all_held = @is_all_held(family)
   for need in family.optional {
     var job = job_for(need, family.siblings)
-    is_price_held = is_money_held and need.price() is some(price) and price > 0
+    is_price_held = @rota.is_money_held and need.price() is some(price) and price > 0
     if is_price_held { job.costs[@rota.purse()] = none }
     if is_all_held { job.costs = job.costs.map(_ => none) }
 
@@ -61,7 +60,7 @@ pub fn Cover.balance(edit self, family: Household, effort: Size) {
 }
 
 // What's left may be too little for the essential need, but it brings the family closer to it.
-fn Cover.is_money_held(self, family: Household) -> Bool {
+fn Cover.should_hold_money(self, family: Household) -> Bool {
   for at, need in family.essential {
     if @reasons[at] is not none and need.price() is not none { return true }
   }

@@ -1,27 +1,31 @@
 // The rules for hired help that outrank the strain, which by itself can get them wrong.
 import ./household { Household, Money }
-import ./packing { Job }
 import ./rota { Given, Rota }
 import ./shares
 import ./strain
 
 // Whether hiring out one occasion costs less than this sibling's time for it is worth, with travel.
-pub fn is_cheap(job: Job, sibling: Size, family: Household) -> Bool {
-  price = job.costs[family.siblings.size] else return false
-  price * 100 < job.cost(sibling) * family.hour_value.units
+pub fn is_cheap(rota: Rota, job: Size, sibling: Size, family: Household) -> Bool {
+  price = rota.jobs[job].costs[rota.purse()] else return false
+  price * 100 < rota.jobs[job].cost(sibling) * family.hour_value.units
 }
 
 // Whether a sibling has an occasion with cheap help, while the parent has money to put toward it.
 pub fn is_passing_over(rota: Rota, family: Household) -> Bool {
   if parent_can_add(rota, family) == 0 { return false }
 
-  for at, job in rota.jobs {
+  for job in 0..rota.jobs.size {
     for sibling in 0..family.siblings.size {
-      if rota.counts[at][sibling] > 0 and is_cheap(job, sibling, family) { return true }
+      if has_cheap_turn(rota, job, sibling, family) { return true }
     }
   }
 
   false
+}
+
+// Whether this sibling does an occasion of the job that cheap help could do.
+fn has_cheap_turn(rota: Rota, job: Size, sibling: Size, family: Household) -> Bool {
+  rota.counts[job][sibling] > 0 and is_cheap(rota, job, sibling, family)
 }
 
 // Drops help that relieves nobody, and hires cheap help with what the parent has left. Returns
@@ -78,10 +82,7 @@ fn is_lighter(one: [Money], other: [Money]) -> Bool {
 
 // If the parent can only pay a part, it depends on what paying the rest does to the siblings.
 fn should_hire(rota: Rota, job: Size, sibling: Size, family: Household) -> Bool {
-  if rota.counts[job][sibling] == 0 or not is_cheap(rota.jobs[job], sibling, family) {
-    return false
-  }
-
+  if not has_cheap_turn(rota, job, sibling, family) { return false }
   hired = rota.given_after_move(job, sibling, rota.purse()) else return false
 
   cents = parent_can_add(rota, family)
@@ -93,6 +94,6 @@ fn should_hire(rota: Rota, job: Size, sibling: Size, family: Household) -> Bool 
 
 // The cents that the parent offered and hasn't spent, or 0 if money is held.
 fn parent_can_add(rota: Rota, family: Household) -> Size {
-  if rota.limits[rota.purse()] < family.funds().units { return 0 }
+  if rota.is_money_held { return 0 }
   max(family.parent.money.units - rota.used[rota.purse()], 0)
 }

@@ -8,6 +8,7 @@ pub type Rota {
   pub readonly used: List<Size>,
   pub readonly jobs: List<Job> = [],  // Each counts only the occasions that are covered.
   pub readonly counts: Counts = [],
+  pub readonly is_money_held: Bool = false,  // What's unspent is kept for an essential need.
 }
 
 // What an arrangement asks of the family.
@@ -80,10 +81,14 @@ pub fn Rota.hold_money(edit self, effort: Int) {
   purse = @purse()
   @use_least(purse, copy @limits, effort)
   @limits[purse] = @used[purse]
+  @is_money_held = true
 }
 
 // Undoes `hold_money`, given the cents that the rota began with.
-pub fn Rota.release_money(edit self, cents: Size) { @limits[@purse()] = cents }
+pub fn Rota.release_money(edit self, cents: Size) {
+  @limits[@purse()] = cents
+  @is_money_held = false
+}
 
 // Rearranges the jobs until the search can't take less from any source without taking more from
 // another.

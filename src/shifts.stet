@@ -73,7 +73,7 @@ fn Shifter.allows(self, shift: Shift, spent: Size) -> Bool {
 
 // Whether a source is a sibling whose time for a job can't be hired for less than it's worth.
 fn Shifter.is_worth_doing(self, job: Size, source: Size) -> Bool {
-  source != @rota.purse() and not hiring.is_cheap(@rota.jobs[job], source, @family)
+  source != @rota.purse() and not hiring.is_cheap(@rota, job, source, @family)
 }
 
 // Tries each way to continue `chain` from a source, until it has `length` shifts.
