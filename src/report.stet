@@ -10,37 +10,51 @@ import ./shares { Share }
 import ./statement { Statement }
 
 pub fn text(family: Household, made: Plan) -> Text {
+  lines = made.coverage.map(row => planned_line(family, row))
+  spent = total_cost(made.coverage)
   sections = [
     title("Care plan", family),
-    section("Covered needs", covered(family, made), covered_columns),
+    covered(lines, spent),
     share_table(family, made.parent_cash, made.shares),
-    payments(made.payments),
-    section("Uncovered needs", uncovered(family, made), []),
-    unspent(family, total_cost(made.coverage)),
+    payments("Settling payments", "pays", made.payments),
+    uncovered(family, lines),
+    unspent(family, spent),
   ]
 
   sections.join("\n")
 }
 
 pub fn statement_text(family: Household, closed: Statement) -> Text {
+  lines = closed.coverage.map(row => recorded_line(family, row))
   spent = closed.coverage.sum(row => row.cost())
   var sections: List<Text> = [
     title("Closing statement", family),
-    section("Covered needs", recorded(family, closed, spent), covered_columns),
+    covered(lines, spent),
     share_table(family, closed.parent_cash, closed.shares),
-    payments(closed.payments),
-    section("Uncovered needs", unrecorded(family, closed), []),
+    payments("Settling payments", "pays", closed.payments),
+    uncovered(family, lines),
     unspent(family, spent),
   ]
 
-  if not closed.repayments.is_empty() { sections.push(repayments(closed.repayments)) }
+  if not closed.repayments.is_empty() {
+    sections.push(payments("Repayments", "repays", closed.repayments))
+  }
+
   sections.push(carried_out(closed))
   sections.join("\n")
 }
 
+// What a plan or a statement has to say about one need.
+data Line {
+  need: read Need,
+  covered_by: Text?,  // This is none if the need isn't listed as covered.
+  cost: Money?,       // This is none if nothing was paid for.
+  uncovered: Times,
+  why_uncovered: Str?,  // This is none if the need is fully covered.
+}
+
 type Row = List<Text>
 
-const covered_columns: List<Align> = [:left, :left, :right]
 const share_columns: List<Align> = [:left, :right, :right, :right, :right, :right, :right]
 
 fn title(kind: Str, family: Household) -> Text {
@@ -54,21 +68,17 @@ fn section(heading: Str, rows: [Row], columns: [Align]) -> Text {
   out
 }
 
-fn covered(family: Household, made: Plan) -> List<Row> {
-  var rows = List<Row>()
-  for row in made.coverage {
-    if row.uncovered == row.need.times() { continue }
-
-    var cells: List<Text> = [row.need.name(), covered_by(family, row)]
-    if row.paid > 0 { cells.push(money(row.cost())) }
-    rows.push(cells)
+fn planned_line(family: Household, row: Coverage) -> Line {
+  Line {
+    need: row.need,
+    covered_by: if row.uncovered != row.need.times() { planned_for(family, row) } else { none },
+    cost: if row.paid > 0 { row.cost() } else { none },
+    uncovered: row.uncovered,
+    why_uncovered: if row.uncovered > 0 { why(row) } else { none },
   }
-
-  if not rows.is_empty() { rows.push(["Total", "", money(total_cost(made.coverage))]) }
-  rows
 }
 
-fn covered_by(family: Household, row: Coverage) -> Text {
+fn planned_for(family: Household, row: Coverage) -> Text {
   account = row.need.paid_by() else family.parent.name
   if row.need is :bill(_) { return "charged to {account}" }
 
@@ -77,22 +87,30 @@ fn covered_by(family: Household, row: Coverage) -> Text {
   parts.join(", ")
 }
 
-fn recorded(family: Household, closed: Statement, spent: Money) -> List<Row> {
-  var rows = List<Row>()
-  for row in closed.coverage {
-    // Money can be paid for no occasion, as with a fee for canceling.
-    if row.uncovered == row.need.times() and row.spending.is_empty() { continue }
-
-    var cells: Row = [row.need.name(), recorded_by(family, row)]
-    if not row.spending.is_empty() { cells.push(money(row.cost())) }
-    rows.push(cells)
+fn why(row: Coverage) -> Str {
+  match row.reason else panic("an uncovered need has a reason") {
+    :held_back => "held back for an essential need"
+    :search_limit => "no way was found, but a higher --effort might find one"
+    :no_room if row.need is :bill(_) => "not enough money"
+    :no_room if row.need.price() is none => "nobody who can do it has the hours"
+    :no_room => "not enough hours or money"
   }
-
-  if not rows.is_empty() { rows.push(["Total", "", money(spent)]) }
-  rows
 }
 
-fn recorded_by(family: Household, row: Outcome) -> Text {
+fn recorded_line(family: Household, row: Outcome) -> Line {
+  // Money can be paid for no occasion, as with a fee for canceling.
+  has_spending = not row.spending.is_empty()
+  is_listed = has_spending or row.uncovered != row.need.times()
+  Line {
+    need: row.need,
+    covered_by: if is_listed { recorded_for(family, row) } else { none },
+    cost: if has_spending { row.cost() } else { none },
+    uncovered: row.uncovered,
+    why_uncovered: if row.uncovered > 0 { "not recorded" } else { none },
+  }
+}
+
+fn recorded_for(family: Household, row: Outcome) -> Text {
   var parts = done_by(family, row.turns)
   if row.need is :task(_) and row.paid > 0 { parts.push("hired x{row.paid}") }
   for spent in row.spending { parts.push("{spent.by} paid {money(spent.amount)}") }
@@ -110,6 +128,19 @@ fn done_by(family: Household, turns: [Times]) -> List<Text> {
   }
 
   parts
+}
+
+fn covered(lines: [Line], spent: Money) -> Text {
+  var rows = List<Row>()
+  for line in lines {
+    how = line.covered_by else continue
+    var cells: Row = [line.need.name(), how]
+    if line.cost is some(amount) { cells.push(money(amount)) }
+    rows.push(cells)
+  }
+
+  if not rows.is_empty() { rows.push(["Total", "", money(spent)]) }
+  section("Covered needs", rows, [:left, :left, :right])
 }
 
 fn share_table(family: Household, parent_cash: Money, siblings: [Share]) -> Text {
@@ -141,40 +172,20 @@ fn share_table(family: Household, parent_cash: Money, siblings: [Share]) -> Text
   section("Shares, with an hour worth {money(family.hour_value)}", rows, share_columns)
 }
 
-fn payments(due: [Payment]) -> Text {
-  rows: List<Row> = due.map(payment => ["{payment.from} pays {payment.to}", money(payment.amount)])
-  section("Settling payments", rows, [:left, :right])
-}
-
-fn repayments(due: [Payment]) -> Text {
+fn payments(heading: Str, verb: Str, due: [Payment]) -> Text {
   rows: List<Row> =
-    due.map(payment => ["{payment.from} repays {payment.to}", money(payment.amount)])
-  section("Repayments", rows, [:left, :right])
+    due.map(payment => ["{payment.from} {verb} {payment.to}", money(payment.amount)])
+  section(heading, rows, [:left, :right])
 }
 
-fn uncovered(family: Household, made: Plan) -> List<Row> {
+fn uncovered(family: Household, lines: [Line]) -> Text {
   var rows = List<Row>()
-  for at, row in made.coverage {
-    if row.uncovered == 0 { continue }
-    rows.push([row.need.name(), priority(family, at), missing(row.need, row.uncovered), why(row)])
+  for at, line in lines {
+    reason = line.why_uncovered else continue
+    rows.push([line.need.name(), priority(family, at), missing(line.need, line.uncovered), reason])
   }
 
-  rows
-}
-
-fn unrecorded(family: Household, closed: Statement) -> List<Row> {
-  var rows = List<Row>()
-  for at, row in closed.coverage {
-    if row.uncovered == 0 { continue }
-    rows.push([
-      row.need.name(),
-      priority(family, at),
-      missing(row.need, row.uncovered),
-      "not recorded",
-    ])
-  }
-
-  rows
+  section("Uncovered needs", rows, [])
 }
 
 fn priority(family: Household, at: Size) -> Text {
@@ -189,16 +200,6 @@ fn missing(need: Need, times: Times) -> Text {
       price = task.hire_price else return count
       "{count}, {money(price * times)} to hire"
     }
-  }
-}
-
-fn why(row: Coverage) -> Text {
-  match row.reason else panic("an uncovered need has a reason") {
-    :held_back => "held back for an essential need"
-    :search_limit => "no way was found, but a higher --effort might find one"
-    :no_room if row.need is :bill(_) => "not enough money"
-    :no_room if row.need.price() is none => "nobody who can do it has the hours"
-    :no_room => "not enough hours or money"
   }
 }
 
