@@ -3,7 +3,7 @@ import cli
 import io
 import json
 import system
-import ./household
+import ./household { Household, Times }
 import ./plan
 import ./record
 import ./report
@@ -29,11 +29,15 @@ Options is cli.Cli {
 fn run(options: Options) -> u8 {
   claim before plan.make(_, effort) { effort == options.effort * plan.default_effort }
   claim if succeeds and options.close is none {
-    any plan.make(planned, _) returned given { result == exit_code_for(planned, given) }
+    any plan.make(planned, _) returned given {
+      result == exit_code_spec(planned, given.coverage.map(row => row.uncovered))
+    }
   }
 
   claim if succeeds and options.close is not none {
-    any statement.close(ended, _) returned given { result == closing_code_for(ended, given) }
+    any statement.close(ended, _) returned given {
+      result == exit_code_spec(ended, given.coverage.map(row => row.uncovered))
+    }
   }
 
   family = household.read(contents(options.file))
@@ -41,25 +45,27 @@ fn run(options: Options) -> u8 {
 
   made = plan.make(family, plan.default_effort * options.effort)
   io.write_stdout(report.text(family, made))
-  if made.coverage[..family.essential.size].any(row => row.uncovered > 0) { 1 } else { 0 }
+  exit_code(family, made.coverage.map(row => row.uncovered))
 }
 
-fn print_statement(family: household.Household, record_file: cli.FileOrDash) -> u8 {
+fn print_statement(family: Household, record_file: cli.FileOrDash) -> u8 {
   source = contents(record_file)
   actual = record.read(source) catch e { fail UnreadableRecord { cause: e } }
   closed = statement.close(family, actual)
   io.write_stdout(report.statement_text(family, closed))
-  if closed.coverage[..family.essential.size].any(row => row.uncovered > 0) { 1 } else { 0 }
+  exit_code(family, closed.coverage.map(row => row.uncovered))
 }
 
-// The reason doesn't matter, so a need that the search gave up on counts as uncovered too.
-spec fn exit_code_for(family: household.Household, made: plan.Plan) -> Int {
-  is_covered = every i in 0..family.essential.size { made.coverage.get(i)?.uncovered == 0 }
-  if is_covered { 0 } else { 1 }
+// `uncovered` has each need's uncovered occasions. The reason doesn't matter, so a need that the
+// search gave up on counts too.
+fn exit_code(family: Household, uncovered: [Times]) -> u8 {
+  claim result == exit_code_spec(family, uncovered)
+
+  if uncovered[..family.essential.size].any(times => times > 0) { 1 } else { 0 }
 }
 
-spec fn closing_code_for(family: household.Household, closed: statement.Statement) -> Int {
-  is_covered = every i in 0..family.essential.size { closed.coverage.get(i)?.uncovered == 0 }
+spec fn exit_code_spec(family: Household, uncovered: [Times]) -> Int {
+  is_covered = every i in 0..family.essential.size { uncovered.get(i) == 0 }
   if is_covered { 0 } else { 1 }
 }
 
