@@ -18,11 +18,12 @@ pub data Job {
 // For each job, how many of its occasions go to each source.
 pub type Counts = List<List<Size>>
 
-pub type Outcome = found(Counts) | impossible | gave_up
+// What a search comes back with.
+pub type Answer = found(Counts) | impossible | gave_up
 
 // Looks for counts that place every occasion of every job. A unit of effort is about one look at
 // one job's cost in one source.
-pub fn search(jobs: [Job], rooms: [Size], effort: Int) -> Outcome {
+pub fn search(jobs: [Job], rooms: [Size], effort: Int) -> Answer {
   require rooms.size > 0
 
   var state = Search {

@@ -38,13 +38,13 @@ test "the search finds a way exactly when trying everything does" {
     })
 
     occasions = jobs.flat_map(job => List.filled(job.times, job.costs))
-    outcome = search(jobs, rooms, plenty)
+    answer = search(jobs, rooms, plenty)
     if can_fit(occasions, rooms) {
-      :found(counts) = outcome else panic("a way was missed")
+      :found(counts) = answer else panic("a way was missed")
       expect_valid(jobs, rooms, counts)
       found += 1
     } else {
-      expect outcome == :impossible
+      expect answer == :impossible
     }
   }
 
