@@ -3,8 +3,8 @@ import ./cover
 import ./coverage { Coverage, rows_of, total_charged, total_cost, total_hours }
 import ./household { Household, Money }
 import ./priority
-import ./settle { Debt, Payment }
-import ./shares { Share, Shares }
+import ./settle { Payment }
+import ./shares { Share }
 
 // The effort allowed for each search. This much takes a few tenths of a second.
 pub const default_effort = 50_000_000
@@ -142,34 +142,9 @@ pub fn make(family: Household, effort: Size = default_effort) -> Plan {
   }
 
   divided = shares.divide(family, total_cost(rows), hours)
-  payments = settle_up(family, rows, divided)
-  Plan { coverage: rows, parent_cash: divided.parent, shares: divided.siblings, payments }
-}
-
-fn settle_up(family: Household, rows: [Coverage], divided: Shares) -> List<Payment> {
-  claim out_of_pocket(family.parent.name, rows, result, family) == divided.parent.units
-  claim every share in divided.siblings {
-    out_of_pocket(share.name, rows, result, family) == share.cash.units
-  }
-
-  claim every payment in result {
-    is_due(payment, rows, divided.parent, divided.siblings, family.parent.name)
-  }
-
-  claim settle.is_direct(result)
-  claim settle.sent(result, family.parent.name) <= max(divided.parent.units, 0)
-  claim every share in divided.siblings {
-    settle.sent(result, share.name) <= max(share.cash.units, 0)
-  }
-
   parent = family.parent.name
-  var debts = divided.siblings.map(share => Debt {
-    name: share.name,
-    owes: share.cash - total_charged(rows, share.name, parent),
-  })
-
-  debts.push(Debt { name: parent, owes: divided.parent - total_charged(rows, parent, parent) })
-  settle.payments_for(debts)
+  payments = divided.settle_up(parent, name => total_charged(rows, name, parent))
+  Plan { coverage: rows, parent_cash: divided.parent, shares: divided.siblings, payments }
 }
 
 // The cents that leave a person's account over the month, less those that come into it.

@@ -1,6 +1,7 @@
 // Works out what each person gives, from the month's spending and each sibling's hours.
 import ./cash { Stake }
 import ./household { Carried, Household, Hours, Money, MonthHours, Sibling, value_of }
+import ./settle { Debt, Payment }
 
 pub data Share {
   name: Text,
@@ -68,6 +69,44 @@ pub fn divide(family: Household, spent: Money, hours: [Hours]) -> Shares {
   })
 
   Shares { parent, siblings }
+}
+
+// The payments that leave each person out of pocket by just their contribution. `advanced_by` gives
+// what someone is out of pocket by before them.
+pub fn Shares.settle_up(self, parent: Text, advanced_by: fn(Text) -> Money) -> List<Payment> {
+  claim advanced_by(parent).units + settle.net_sent(result, parent) == @parent.units
+  claim every share in @siblings {
+    advanced_by(share.name).units + settle.net_sent(result, share.name) == share.cash.units
+  }
+
+  // Money goes straight to whoever is owed it, and nobody sends more than they owe.
+  claim settle.is_direct(result)
+  claim every payment in result {
+    payment.amount > 0
+      and @contributes_more(payment.from, advanced_by(payment.from), parent)
+      and @contributes_less(payment.to, advanced_by(payment.to), parent)
+  }
+
+  claim settle.sent(result, parent) == max(@parent.units - advanced_by(parent).units, 0)
+  claim every share in @siblings {
+    settle.sent(result, share.name) == max(share.cash.units - advanced_by(share.name).units, 0)
+  }
+
+  var debts =
+    @siblings.map(share => Debt { name: share.name, owes: share.cash - advanced_by(share.name) })
+
+  debts.push(Debt { name: parent, owes: @parent - advanced_by(parent) })
+  settle.payments_for(debts)
+}
+
+spec fn Shares.contributes_more(self, name: Text, advanced: Money, parent: Text) -> Bool {
+  (name == parent and @parent > advanced)
+    or any share in @siblings { share.name == name and share.cash > advanced }
+}
+
+spec fn Shares.contributes_less(self, name: Text, advanced: Money, parent: Text) -> Bool {
+  (name == parent and @parent < advanced)
+    or any share in @siblings { share.name == name and share.cash < advanced }
 }
 
 pub fn stakes_for(family: Household, hours: [Hours]) -> List<Stake> {

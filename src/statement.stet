@@ -4,8 +4,8 @@ import ./household { Household, Money }
 import ./outcome { Outcome }
 import ./record { Mistake, Record }
 import ./repay { Standing }
-import ./settle { Debt, Payment }
-import ./shares { Share, Shares }
+import ./settle { Payment }
+import ./shares { Share }
 
 pub data Statement {
   coverage: List<Outcome>,  // A row for each essential need, and then for each optional one.
@@ -152,7 +152,7 @@ pub fn close(family: Household, actual: Record) -> Statement {
   if spent > family.funds() { fail Mistake.overspent(spent - family.funds()) }
 
   divided = shares.divide(family, spent, hours)
-  payments = settle_up(family.parent.name, actual, divided)
+  payments = divided.settle_up(family.parent.name, name => actual.advanced_by(name))
   repaid = repay.in_cash(standings(family, divided.siblings), actual.repay)
   Statement {
     coverage: rows,
@@ -183,24 +183,6 @@ fn standings(family: Household, siblings: [Share]) -> List<Standing> {
     ahead: ahead[at],
     money_left: family.siblings[at].money - siblings[at].cash,
   })
-}
-
-fn settle_up(parent: Text, actual: Record, divided: Shares) -> List<Payment> {
-  claim out_of_pocket(parent, actual, result) == divided.parent.units
-  claim every share in divided.siblings {
-    out_of_pocket(share.name, actual, result) == share.cash.units
-  }
-
-  claim settle.is_direct(result)
-  claim every payment in result { payment.amount > 0 }
-
-  var debts = divided.siblings.map(share => Debt {
-    name: share.name,
-    owes: share.cash - actual.advanced_by(share.name),
-  })
-
-  debts.push(Debt { name: parent, owes: divided.parent - actual.advanced_by(parent) })
-  settle.payments_for(debts)
 }
 
 // The cents that leave a person's account over the month, less those that come into it.
