@@ -12,10 +12,12 @@ pub type Amount = Money where 0 <= it <= 1_000_000_000
 // How far ahead a sibling is from earlier months, or behind if it's negative.
 pub type Carried = Money where -1_000_000_000 <= it <= 1_000_000_000
 
-// The longest month has 744 hours.
-pub type MonthHours = Hours where 0 <= it <= 744
-pub type TaskHours = Hours where 0 < it <= 744
-pub type Times = Int where 0 <= it <= 744
+// The hours in the longest month. Nothing can take more, or come up more often.
+pub const month_hours = 744
+
+pub type MonthHours = Hours where 0 <= it <= month_hours
+pub type TaskHours = Hours where 0 < it <= month_hours
+pub type Times = Int where 0 <= it <= month_hours
 
 pub type Name = Text where not it.is_blank(), "can't be blank"
 

@@ -3,7 +3,7 @@ import json { Json }
 import time
 import ./coverage { hundredths_for, occasions }
 import ./household {
-  Amount, Hours, Household, Money, MonthHours, Name, Need, Sibling, Task, Times, money,
+  Amount, Hours, Household, Money, MonthHours, Name, Need, Sibling, Task, Times, money, month_hours,
 }
 
 // Money that someone in the family paid for a bill, or for hired help.
@@ -69,7 +69,8 @@ pub Mistake is Shown {
       :sent_to_self(entry, name) => "{entry} is both from and to {name}"
       :too_many_times(need, recorded, times) => "{need} is done or hired {recorded.with_noun("time", "times")}, but the household lists {times}"
       :time_and_cash(need) => "{need} has both hours and money, so it needs an occasion that was done and another that was hired"
-      :too_many_hours(name, hours) => "{name} has {hours} hours recorded, but the most is 744"
+      :too_many_hours(name, hours) =>
+        "{name} has {hours} hours recorded, but the most is {month_hours}"
       :overspent(excess) => "what was paid is {money(excess)} more than the whole family offered"
     }
   }
@@ -144,7 +145,7 @@ pub fn Record.hours_given(self, family: Household) -> List<Hours> fails Mistake 
   var totals = List<Hours>()
   for at, sibling in family.siblings {
     invariant totals.size == at and every i in 0..at {
-      totals[i].units == @hundredths_given(family.siblings[i], family) <= 74_400
+      totals[i].units == @hundredths_given(family.siblings[i], family) <= month_hours * 100
     }
 
     var total: Hours = 0
@@ -233,7 +234,7 @@ spec fn needs_named(name: Text, family: Household) -> [Need] {
 }
 
 spec fn Record.is_within_hours(self, family: Household) -> Bool {
-  every sibling in family.siblings { @hundredths_given(sibling, family) <= 74_400 }
+  every sibling in family.siblings { @hundredths_given(sibling, family) <= month_hours * 100 }
 }
 
 // Whether no more are recorded than there are, and none stands for both hours and money.

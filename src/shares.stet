@@ -1,6 +1,6 @@
 // Works out what each person gives, from the month's spending and each sibling's hours.
 import ./cash { Stake }
-import ./household { Carried, Household, Hours, Money, MonthHours, Sibling, value_of }
+import ./household { Carried, Household, Hours, Money, MonthHours, Sibling, month_hours, value_of }
 import ./settle { Debt, Payment }
 
 pub data Share {
@@ -46,7 +46,7 @@ pub spec fn is_even(shares: [Share], siblings: [Sibling]) -> Bool {
 // The hours may be more than were offered, as they can be in a month's record.
 pub fn divide(family: Household, spent: Money, hours: [Hours]) -> Shares {
   require spent >= 0, hours.size == family.siblings.size
-  require every i in 0..hours.size { 0 <= hours[i] <= 744 }
+  require every i in 0..hours.size { 0 <= hours[i] <= month_hours }
   claim result.parent == min(spent, family.parent.money)
   claim result.parent + result.siblings.sum(share => share.cash) == spent
   claim result.siblings.size == hours.size
