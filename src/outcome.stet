@@ -1,7 +1,7 @@
 // What became of each need, according to the month's record.
 import ./coverage { occasions }
-import ./household { Household, Money, Need, Times }
-import ./record { Done, Mistake, Paid, Record }
+import ./household { Household, Money, Need, Sibling, Times }
+import ./record { Done, Ledger, Paid, Record }
 
 // All that one person paid toward one need.
 pub data Spending { by: Text, amount: Money }
@@ -24,64 +24,42 @@ pub spec fn Outcome.accounts_for(self, need: Need, actual: Record) -> Bool {
     and @uncovered == occasions(need) - actual.times_paid(need) - actual.times_done(need)
 }
 
-// Returns a row for each essential need, and then for each optional one. Fails if a task has more
-// occasions recorded than it has, or one that earns both time and cash.
-pub fn rows_of(actual: Record, family: Household) -> List<Outcome> fails Mistake {
-  spec needs = family.essential + family.optional
-  claim succeeds == every need in needs { actual.has_sound_occasions(need) }
-  claim if succeeds {
-    result.size == needs.size
-      and every i in 0..needs.size { result[i].accounts_for(needs[i], actual) }
-  }
-
-  paid = actual.paid.group_by(entry => entry.need)
-  done = actual.done.group_by(entry => entry.need)
-  var rows = List<Outcome>()
-  for at, need in family.needs() {
-    invariant rows.size == at and every i in 0..at {
-      actual.has_sound_occasions(needs[i]) and rows[i].accounts_for(needs[i], actual)
-    }
-
-    name = need.name()
-    its_paid = paid.get(name) else []
-    its_done = done.get(name) else []
-    prove its_paid == actual.paid.filter(entry => entry.need == need.name())
-    prove its_done == actual.done.filter(entry => entry.need == need.name())
-    rows.push(row_of(need, its_paid, its_done, family))
-  }
-
-  rows
+// Whether a bill that costs something is covered exactly when some money was paid for it.
+internal spec fn Outcome.is_covered_by_payment(self, actual: Record) -> Bool {
+  if @need is :bill(bill) and bill.amount > 0 { (@uncovered == 0) == (actual.cents_on(@need) > 0) }
 }
 
-// The entries are those for this need.
-fn row_of(need: Need, paid: [Paid], done: [Done], family: Household) -> Outcome {
-  cost: Money = paid.sum(entry => entry.amount)
-  bought = match need {
-    :bill(bill) => if cost > 0 or (bill.amount == 0 and not paid.is_empty()) { 1 } else { 0 }
-    :task(_) => paid.sum(entry => entry.times else 1)
+// Returns a row for each essential need, and then for each optional one. The ledger is that of a
+// record that was accepted.
+pub fn rows_of(ledger: Ledger, family: Household) -> List<Outcome> {
+  spec needs = family.essential + family.optional
+  claim result.size == needs.size
+  claim every i in 0..needs.size { result[i].accounts_for(needs[i], ledger.actual) }
+
+  family.needs().map(need => row_of(need, ledger, family.siblings))
+}
+
+fn row_of(need: Need, ledger: Ledger, siblings: [Sibling]) -> Outcome {
+  claim result.accounts_for(need, ledger.actual)
+
+  tally = ledger.tally(need)
+  paid = tally.times_paid()
+  is_unpaid_bill = need is :bill(_) and paid == 0
+  Outcome {
+    need,
+    turns: siblings.map(sibling => Times(times_by(sibling.name, tally.done))),
+    paid,
+    uncovered: need.times() - paid - tally.times_done(),
+    spending: if is_unpaid_bill { [] } else { by_payer(tally.paid) },
   }
-
-  made = done.sum(entry => entry.times)
-  recorded = bought + made
-  if recorded > need.times() {
-    fail Mistake.too_many_times(need.name(), recorded, need.times())
-  }
-
-  // An entry with `times` of 0 adds hours or money to an occasion that another entry records.
-  if cost > 0 and done.any(entry => entry.has_hours()) and (bought == 0 or made == 0) {
-    fail Mistake.time_and_cash(need.name())
-  }
-
-  turns = family.siblings.map(sibling => Times(times_by(sibling.name, done)))
-  var spending = paid
-    .group_by(entry => entry.by)
-    .map((payer, entries) => Spending { by: payer, amount: entries.sum(entry => entry.amount) })
-
-  // An unpaid bill is treated as having no entries.
-  if need is :bill(_) and bought == 0 { spending.clear() }
-  Outcome { need, turns, paid: bought, uncovered: need.times() - recorded, spending }
 }
 
 fn times_by(name: Text, done: [Done]) -> Int {
   done.sum(entry => if entry.by == name { entry.times } else { 0 })
+}
+
+fn by_payer(paid: [Paid]) -> List<Spending> {
+  paid
+    .group_by(entry => entry.by)
+    .map((payer, entries) => Spending { by: payer, amount: entries.sum(entry => entry.amount) })
 }

@@ -44,6 +44,49 @@ pub Record is Json
 // Reads a record from JSON, and refuses an unknown field.
 pub fn read(source: [u8]) -> Record { json.decode_strict<Record>(source) }
 
+// A record, with its entries grouped by the name of their need.
+internal type Ledger {
+  internal readonly actual: read Record,
+  paid: Map<Text, List<Paid>>,
+  done: Map<Text, List<Done>>,
+}
+  claim every name: Text {
+    (@paid.get(name) else []) == @actual.paid.filter(entry => entry.need == name)
+      and (@done.get(name) else []) == @actual.done.filter(entry => entry.need == name)
+  }
+
+// A record's entries for one need.
+internal data Tally { need: read Need, paid: [Paid], done: [Done] }
+
+fn Ledger.new(actual: Record) -> Ledger {
+  Ledger {
+    actual,
+    paid: actual.paid.group_by(entry => entry.need),
+    done: actual.done.group_by(entry => entry.need),
+  }
+}
+
+internal fn Ledger.tally(self, need: Need) -> Tally {
+  claim result.need == need
+  claim result.paid == @actual.paid.filter(entry => entry.need == need.name())
+  claim result.done == @actual.done.filter(entry => entry.need == need.name())
+
+  name = need.name()
+  Tally { need, paid: @paid.get(name) else [], done: @done.get(name) else [] }
+}
+
+internal fn Tally.cost(self) -> Money { @paid.sum(entry => entry.amount) }
+
+// A bill counts once if anything was paid for it. One that's listed at 0 needs only an entry.
+internal fn Tally.times_paid(self) -> Int {
+  match @need {
+    :bill(bill) => if @cost() > 0 or (bill.amount == 0 and not @paid.is_empty()) { 1 } else { 0 }
+    :task(_) => @paid.sum(entry => entry.times else 1)
+  }
+}
+
+internal fn Tally.times_done(self) -> Int { @done.sum(entry => entry.times) }
+
 // This sibling's hours in the entries for one task.
 fn hours_in(entries: [Done], task: Task, sibling: Sibling) -> Hours {
   claim 0 <= result.units == entries.sum(entry => entry.hundredths_of(sibling, :task(task)))

@@ -1,4 +1,4 @@
-// The reasons to refuse a record.
+// Every reason to refuse a record. `Record.check` gives their order.
 part of record
 
 // `entry` is the place in the record, such as "paid[0]".
@@ -38,6 +38,43 @@ pub Mistake is Shown {
   }
 }
 
+// What a record that was accepted adds up to.
+internal data Totals {
+  ledger: Ledger,
+  hours: List<Hours>,  // Each sibling's, in the household's order.
+  spent: Money,
+}
+
+// A record with several mistakes is refused for the first that this finds. It looks at the month
+// and each entry, then each task's occasions, then each sibling's hours, and last the spending.
+internal fn Record.check(self, family: Household) -> Totals fails Mistake {
+  claim succeeds == @fits(family)
+  claim if succeeds {
+    result.ledger.actual == self
+      and result.spent.units == @paid.sum(entry => entry.amount.units)
+      and result.hours.size == family.siblings.size
+      and every at in 0..family.siblings.size {
+        result.hours[at].units == @hundredths_given(family.siblings[at], family)
+      }
+  }
+
+  // Nobody works off a bill, so only a payment can cover one.
+  claim if succeeds {
+    every need in family.essential + family.optional {
+      if need is :bill(_) { @times_done(need) == 0 }
+    }
+  }
+
+  @check_entries(family)
+  ledger = Ledger.new(self)
+  check_occasions(ledger, family.essential)
+  check_occasions(ledger, family.optional)
+  hours = @hours_given(family)
+  spent: Money = @paid.sum(entry => entry.amount)
+  if spent > family.funds() { fail Mistake.overspent(spent - family.funds()) }
+  Totals { ledger, hours, spent }
+}
+
 // Fails unless the record is for this month, and each entry names what its form asks for.
 pub fn Record.check_entries(self, family: Household) fails Mistake {
   claim succeeds == @has_sound_entries(family)
@@ -49,30 +86,38 @@ pub fn Record.check_entries(self, family: Household) fails Mistake {
   for at, paid in @paid {
     invariant every earlier in @paid[..at] { earlier.is_sound(family) }
 
-    entry = "paid[{at}]"
+    entry = Place { list: "paid", at }
     need = need_named(paid.need, needs, entry)
     if need is :bill(_) and paid.times is not none {
-      fail Mistake.bill_with_times(entry, paid.need)
+      fail Mistake.bill_with_times(entry.text(), paid.need)
     }
 
-    if not family.has_person(paid.by) { fail Mistake.unknown_person(entry, paid.by) }
+    if not family.has_person(paid.by) { fail Mistake.unknown_person(entry.text(), paid.by) }
   }
 
   for at, done in @done {
     invariant every earlier in @done[..at] { earlier.is_sound(family) }
 
-    entry = "done[{at}]"
-    if need_named(done.need, needs, entry) is :bill(_) { fail Mistake.bill_done(entry, done.need) }
-    if not family.has_sibling(done.by) { fail Mistake.not_a_sibling(entry, done.by) }
+    entry = Place { list: "done", at }
+    if need_named(done.need, needs, entry) is :bill(_) {
+      fail Mistake.bill_done(entry.text(), done.need)
+    }
+
+    if not family.has_sibling(done.by) { fail Mistake.not_a_sibling(entry.text(), done.by) }
   }
 
   for at, sent in @sent {
-    entry = "sent[{at}]"
-    if not family.has_person(sent.from) { fail Mistake.unknown_person(entry, sent.from) }
-    if not family.has_person(sent.to) { fail Mistake.unknown_person(entry, sent.to) }
-    if sent.from == sent.to { fail Mistake.sent_to_self(entry, sent.from) }
+    entry = Place { list: "sent", at }
+    if not family.has_person(sent.from) { fail Mistake.unknown_person(entry.text(), sent.from) }
+    if not family.has_person(sent.to) { fail Mistake.unknown_person(entry.text(), sent.to) }
+    if sent.from == sent.to { fail Mistake.sent_to_self(entry.text(), sent.from) }
   }
 }
+
+// Where an entry is in the record.
+data Place { list: Str, at: Size }
+
+fn Place.text(self) -> Text { "{@list}[{@at}]" }
 
 spec fn is_index(needs: Map<Text, List<Need>>, family: Household) -> Bool {
   every name: Text {
@@ -84,13 +129,34 @@ spec fn is_index(needs: Map<Text, List<Need>>, family: Household) -> Bool {
   }
 }
 
-fn need_named(name: Text, needs: Map<Text, List<Need>>, entry: Text) -> Need {
-  named = needs.get(name) else fail Mistake.unknown_need(entry, name)
-  if named.size > 1 { fail Mistake.shared_name(entry, name) }
+fn need_named(name: Text, needs: Map<Text, List<Need>>, entry: Place) -> read Need {
+  named = needs.get(name) else fail Mistake.unknown_need(entry.text(), name)
+  if named.size > 1 { fail Mistake.shared_name(entry.text(), name) }
   named[0]
 }
 
-// Each sibling's hours, in the household's order. The entries have to have passed their check.
+// Fails if a task has more occasions recorded than it has, or one that earns both time and cash.
+fn check_occasions(ledger: Ledger, needs: [Need]) fails Mistake {
+  claim succeeds == every need in needs { ledger.actual.has_sound_occasions(need) }
+
+  for at, need in needs {
+    invariant every earlier in needs[..at] { ledger.actual.has_sound_occasions(earlier) }
+
+    tally = ledger.tally(need)
+    hired = tally.times_paid()
+    made = tally.times_done()
+    if hired + made > need.times() {
+      fail Mistake.too_many_times(need.name(), hired + made, need.times())
+    }
+
+    // An entry with `times` of 0 adds hours or money to an occasion that another entry records.
+    has_both = tally.done.any(entry => entry.has_hours()) and tally.cost() > 0
+    if has_both and (hired == 0 or made == 0) { fail Mistake.time_and_cash(need.name()) }
+  }
+}
+
+// Each sibling's hours, in the household's order. Fails if one has more than there are in a month.
+// The entries have to have passed their check.
 pub fn Record.hours_given(self, family: Household) -> List<Hours> fails Mistake {
   claim succeeds == @is_within_hours(family)
   claim if succeeds {

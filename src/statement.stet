@@ -2,7 +2,7 @@
 import ./carry
 import ./household { Household, Money }
 import ./outcome { Outcome }
-import ./record { Mistake, Record }
+import ./record { Record }
 import ./repay { Standing }
 import ./settle { Payment }
 import ./shares { Share }
@@ -50,13 +50,8 @@ pub fn close(family: Household, actual: Record) -> Statement {
       and every i in 0..needs.size { result.coverage[i].accounts_for(needs[i], actual) }
   }
 
-  // A bill that costs something is covered exactly when some money was paid for it.
   claim if succeeds {
-    every row in result.coverage {
-      if row.need is :bill(bill) and bill.amount > 0 {
-        (row.uncovered == 0) == (actual.cents_on(row.need) > 0)
-      }
-    }
+    every row in result.coverage { row.is_covered_by_payment(actual) }
   }
 
   // A task earns both time and cash only if one occasion was done and another hired.
@@ -145,17 +140,12 @@ pub fn close(family: Household, actual: Record) -> Statement {
   }
 
   family.check()
-  actual.check_entries(family)
-  rows = outcome.rows_of(actual, family)
-  hours = actual.hours_given(family)
-  spent: Money = actual.paid.sum(entry => entry.amount)
-  if spent > family.funds() { fail Mistake.overspent(spent - family.funds()) }
-
-  divided = shares.divide(family, spent, hours)
+  totals = actual.check(family)
+  divided = shares.divide(family, totals.spent, totals.hours)
   payments = divided.settle_up(family.parent.name, name => actual.advanced_by(name))
   repaid = repay.in_cash(standings(family, divided.siblings), actual.repay)
   Statement {
-    coverage: rows,
+    coverage: outcome.rows_of(totals.ledger, family),
     parent_cash: divided.parent,
     shares: divided.siblings,
     payments,

@@ -1,6 +1,6 @@
 import ./household { Amount, Hours, Need, Task, Times }
 import ./outcome { Spending }
-import ./record { Done, Paid, Sent }
+import ./record { Done, Mistake, Paid, Sent }
 import ./samples { bill, carrying, march, march_record, sibling, task }
 
 fn recorded(paid: List<Paid> = [], done: List<Done> = [], sent: List<Sent> = []) -> Record {
