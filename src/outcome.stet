@@ -24,11 +24,6 @@ pub spec fn Outcome.accounts_for(self, need: Need, actual: Record) -> Bool {
     and @uncovered == occasions(need) - actual.times_paid(need) - actual.times_done(need)
 }
 
-// Whether a bill that costs something is covered exactly when some money was paid for it.
-internal spec fn Outcome.is_covered_by_payment(self, actual: Record) -> Bool {
-  if @need is :bill(bill) and bill.amount > 0 { (@uncovered == 0) == (actual.cents_on(@need) > 0) }
-}
-
 // Returns a row for each essential need, and then for each optional one. The ledger is that of a
 // record that was accepted.
 pub fn rows_of(ledger: Ledger, family: Household) -> List<Outcome> {

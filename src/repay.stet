@@ -18,28 +18,8 @@ pub data Repaid {
 // Everyone who is behind repays what they can, up to `limit` each.
 pub fn in_cash(standings: [Standing], limit: Amount) -> Repaid {
   require standings.sum(standing => standing.ahead.units) == 0
-  claim result.carried.size == standings.size
   claim result.carried.sum(amount => amount.units) == 0
-  claim every at in 0..standings.size {
-    result.carried[at].units
-      == standings[at].ahead.units + settle.net_sent(result.payments, standings[at].name)
-  }
-
-  claim every at in 0..standings.size {
-    is_repaid(standings[at].ahead, result.carried[at], limit.units, standings[at].money_left.units)
-  }
-
-  claim every i in 0..standings.size {
-    every j in 0..standings.size {
-      is_in_proportion(standings[i].ahead, result.carried[i], standings[j].ahead, result.carried[j])
-    }
-  }
-
-  claim every payment in result.payments {
-    payment.amount > 0
-      and standings.any(standing => standing.name == payment.from and standing.ahead < 0)
-      and standings.any(standing => standing.name == payment.to and standing.ahead > 0)
-  }
+  claim follows_rules(standings, limit, result.payments, result.carried)
 
   // Matching people up takes quadratic time, even if nobody owes anything.
   if limit == 0 {
@@ -53,21 +33,57 @@ pub fn in_cash(standings: [Standing], limit: Amount) -> Repaid {
   }
 }
 
+// Whether these repayments, and the amounts that they leave to carry, keep all four rules below.
+pub spec fn follows_rules(
+  before: [Standing],
+  limit: Amount,
+  payments: [Payment],
+  after: [Money],
+) -> Bool {
+  moves_by_the_payments(before, payments, after)
+    and repays_all_that_is_due(before, limit, after)
+    and shares_in_proportion(before, after)
+    and goes_from_behind_to_ahead(before, payments)
+}
+
+spec fn moves_by_the_payments(before: [Standing], payments: [Payment], after: [Money]) -> Bool {
+  after.size == before.size and every at in 0..before.size {
+    after[at].units == before[at].ahead.units + settle.net_sent(payments, before[at].name)
+  }
+}
+
+spec fn repays_all_that_is_due(before: [Standing], limit: Amount, after: [Money]) -> Bool {
+  after.size == before.size and every at in 0..before.size {
+    is_repaid(before[at].ahead, after[at], limit.units, before[at].money_left.units)
+  }
+}
+
+spec fn shares_in_proportion(before: [Standing], after: [Money]) -> Bool {
+  after.size == before.size and every i in 0..before.size {
+    every j in 0..before.size {
+      is_in_proportion(before[i].ahead, after[i], before[j].ahead, after[j])
+    }
+  }
+}
+
+spec fn goes_from_behind_to_ahead(before: [Standing], payments: [Payment]) -> Bool {
+  every payment in payments {
+    payment.amount > 0
+      and before.any(standing => standing.name == payment.from and standing.ahead < 0)
+      and before.any(standing => standing.name == payment.to and standing.ahead > 0)
+  }
+}
+
 // Whether someone who was behind has repaid all that they could, or someone who wasn't has moved
 // toward zero and not past it.
-pub spec fn is_repaid(before: Money, after: Money, limit: Int, money_left: Int) -> Bool {
+spec fn is_repaid(before: Money, after: Money, limit: Int, money_left: Int) -> Bool {
   if before >= 0 { return 0 <= after <= before }
   after.units - before.units == min(-before.units, min(limit, money_left))
 }
 
 // Whether the first of two siblings who were ahead got no more than their part, give or take a cent
 // each.
-pub spec fn is_in_proportion(
-  before: Money,
-  after: Money,
-  other: Money,
-  other_after: Money,
-) -> Bool {
+spec fn is_in_proportion(before: Money, after: Money, other: Money, other_after: Money) -> Bool {
   before <= 0
     or other <= 0
     or (before.units - after.units - 1) * other.units
