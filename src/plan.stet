@@ -2,7 +2,7 @@
 import ./cover
 import ./coverage { Coverage, rows_of, total_charged, total_cost, total_hours }
 import ./household { Household, Money }
-import ./priority
+import ./plan_checks
 import ./settle { Payment }
 import ./shares { Share }
 
@@ -73,20 +73,25 @@ pub fn make(family: Household, effort: Size = default_effort) -> Plan {
   // all once the search has given up on an essential need.
   spec cut = family.essential.size
   claim if succeeds {
-    priority.holds_money(result.coverage[..cut], result.coverage[cut..])
+    plan_checks.holds_money_if_short_spec(result.coverage[..cut], result.coverage[cut..])
   }
 
   claim if succeeds {
-    priority.holds_all(result.coverage[..cut], result.coverage[cut..])
+    plan_checks.holds_all_if_given_up_spec(result.coverage[..cut], result.coverage[cut..])
   }
 
   // Dropping every optional need wouldn't leave room for an uncovered essential one. Nor is an
   // optional need uncovered while there's room for it that isn't held back.
-  claim if succeeds { priority.displaces_nothing(result.coverage[..cut], family) }
-  claim if succeeds { priority.wastes_nothing(result.coverage, family) }
+  claim if succeeds {
+    plan_checks.covers_essentials_that_fit_spec(result.coverage[..cut], family)
+  }
+
+  claim if succeeds {
+    plan_checks.covers_optionals_that_fit_spec(result.coverage, family)
+  }
 
   // No sibling gives time that the parent's unspent money could buy for less, unless it's held.
-  claim if succeeds { priority.hires_cheap_help(result.coverage, family) }
+  claim if succeeds { plan_checks.hires_cheap_help_spec(result.coverage, family) }
 
   // After the payments, everyone is out of pocket by exactly their contribution.
   claim if succeeds {
@@ -122,17 +127,28 @@ pub fn make(family: Household, effort: Size = default_effort) -> Plan {
 
   rows = rows_of(whole, family.needs(), family.siblings)
   for i, need in family.essential {
+    // Without this, the claim that it leads to takes a long search.
+    invariant i <= essential.rota.jobs.size and every j in 0..i {
+      family.essential[j].times() - rows[j].uncovered == essential.rota.jobs[j].times
+    }
+
     if need.times() - rows[i].uncovered != essential.rota.jobs[i].times {
       panic("{need.name()} was displaced")
     }
   }
 
-  if not priority.is_held_back(rows[..family.essential.size], rows[family.essential.size..]) {
+  essential_rows = rows[..family.essential.size]
+  optional_rows = rows[family.essential.size..]
+  holds_back = plan_checks.holds_money_if_short(essential_rows, optional_rows)
+    and plan_checks.holds_all_if_given_up(essential_rows, optional_rows)
+  if not holds_back {
     panic("an optional need was given what's held for an essential one")
   }
 
-  if not priority.is_full(rows, family) { panic("a need that fits was left uncovered") }
-  if not priority.is_cheap_help_hired(rows, family) { panic("cheap help was passed over") }
+  covers_what_fits = plan_checks.covers_essentials_that_fit(essential_rows, family)
+    and plan_checks.covers_optionals_that_fit(rows, family)
+  if not covers_what_fits { panic("a need that fits was left uncovered") }
+  if not plan_checks.hires_cheap_help(rows, family) { panic("cheap help was passed over") }
 
   hours = List.filled_by(family.siblings.size, at => total_hours(rows, family.siblings[at], at))
   for at, sibling in family.siblings {
