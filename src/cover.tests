@@ -1,4 +1,3 @@
-import ./household { Task }
 import ./samples { bill, family, sibling, task }
 
 fn cover_of(home: Household, effort: Int = 1_000_000) -> Cover {
@@ -25,7 +24,7 @@ test "as many visits as fit are covered, by time and then by hired help" {
 }
 
 test "a task is hired out to free the only sibling who can do a later one" {
-  taxes = Need.task(Task { name: "Taxes", hours: 4, only: ["Ann"] })
+  taxes = task("Taxes", 4, only: ["Ann"])
   cover = cover_of(
     family([sibling("Ann", 0, 4), sibling("Ben", 50, 0)], [task("Shop", 3, hire: 50), taxes])
   )

@@ -1,6 +1,6 @@
 // How each need is covered, and the check that the search's answer has to pass.
 import ./cover { Cover, Reason }
-import ./household { Household, Hours, Money, Need, Sibling, Times }
+import ./household { Hours, Money, Need, Sibling, Times }
 
 // Each of a need's occasions is done by a sibling, paid for, or uncovered.
 pub data Coverage {

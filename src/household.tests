@@ -45,7 +45,7 @@ test "each name has to stand for one person" {
   expect family([sibling("Mom", 0, 0)], []).check_names() fails Mistake.repeated_name("Mom")
   expect family([ann], [], [bill("Gas", 1, paid_by: "Bo")])
     .check_names() fails Mistake.unknown_payer("Gas", "Bo")
-  expect family([ann], [:task(Task { name: "Taxes", hours: 1, only: ["Mom"] })])
+  expect family([ann], [task("Taxes", 1, only: ["Mom"])])
     .check_names() fails Mistake.unknown_sibling("Taxes", "Mom")
 }
 
@@ -59,7 +59,7 @@ test "what's carried has to add up to zero" {
 test "a task takes travel time unless it's remote, and a bill can't be worked off" {
   ben = sibling("Ben", 0, 10, travel: 3)
   expect task("Visit", 2).hours_for(ben) == 5
-  expect Need.task(Task { name: "Call", hours: 2, remote: true }).hours_for(ben) == 2
-  expect Need.task(Task { name: "Taxes", hours: 2, only: ["Ann"] }).hours_for(ben) is none
+  expect task("Call", 2, remote: true).hours_for(ben) == 2
+  expect task("Taxes", 2, only: ["Ann"]).hours_for(ben) is none
   expect bill("Rent", 1).hours_for(ben) is none
 }

@@ -18,7 +18,7 @@ test "a mistaken name is refused" {
 }
 
 test "an optional visit may move an essential one, which stays covered" {
-  call = Need.task(Task { name: "Call", hours: 2, only: ["Ann"] })
+  call = task("Call", 2, only: ["Ann"])
   made = make(family([sibling("Ann", 0, 2), sibling("Ben", 0, 2)], [task("Shop", 2)], [call]))
   expect made.coverage.map(row => row.turns) == [[0, 1], [1, 0]]
 }
@@ -39,7 +39,7 @@ test "siblings repay whoever the bills are charged to" {
 }
 
 test "the parent repays a sibling who paid for hired help" {
-  lawn = Need.task(Task { name: "Lawn", hours: 1, times: 2, hire_price: 30, paid_by: "Ann" })
+  lawn = task("Lawn", 1, 2, hire: 30, paid_by: "Ann")
   made = make(family([sibling("Ann", 0, 0)], [lawn], parent_money: 100))
   expect made.payments == [Payment { from: "Mom", to: "Ann", amount: 60 }]
 }
@@ -153,7 +153,7 @@ test "cheap help is hired in whatever order the siblings are listed" {
 }
 
 test "two siblings trade tasks when neither has room to take one first" {
-  call = Need.task(Task { name: "Call", hours: 3, remote: true })
+  call = task("Call", 3, remote: true)
   home = family([sibling("Far", 0, 4, travel: 2), sibling("Near", 0, 3)], [task("Shop", 2), call])
   expect turns_of(home) == [[0, 1], [1, 0]]
 }
@@ -176,7 +176,7 @@ test "such a trade is made even if it adds a little to one sibling, and may take
 }
 
 test "hours and money are saved even where no chain of shifts or trade leads there" {
-  taxes = Need.task(Task { name: "Taxes", hours: 2, times: 2, remote: true, hire_price: 52 })
+  taxes = task("Taxes", 2, 2, hire: 52, remote: true)
   home = Household {
     ..family(
       [sibling("Ann", 0, 9), sibling("Ben", 130, 6, travel: 0.5), sibling("Cy", 140, 8, travel: 3)],
@@ -217,7 +217,7 @@ test "being behind doesn't send a sibling on a trip that could be saved" {
   ann = sibling("Ann", 0, 10)
   ben = sibling("Ben", 0, 4, travel: 3)
   times: Times = each(1, 3)
-  needs = [task("Errand", 1), :task(Task { name: "Paperwork", hours: 1, times, remote: true })]
+  needs = [task("Errand", 1), task("Paperwork", 1, times, remote: true)]
   expect turns_of(at_25_an_hour([ann, ben], needs, [1000, -1000])) == [[1, 0], [0, times]]
   expect turns_of(at_25_an_hour([ben, ann], needs, [-1000, 1000])) == [[0, 1], [times, 0]]
 }
@@ -230,7 +230,7 @@ test "being behind doesn't make a sibling hire dear help in place of their own t
 test "a sibling who offers a lot of money doesn't pay more than their own free hour is worth" {
   (money, price) = each((Amount(10_000), Amount(22)), (Amount(1_000_000), Amount(100)))
   amount: Carried = each(100, 0)
-  lawn = Need.task(Task { name: "Lawn", hours: 1, hire_price: price, only: ["Ben"] })
+  lawn = task("Lawn", 1, hire: price, only: ["Ben"])
   home = family([sibling("Ann", 400, 10), sibling("Ben", money, 1)], [lawn])
   made = make(carrying(home, [amount, -amount]))
   expect made.coverage[0].turns == [0, 1] and total_cost(made.coverage) == 0
@@ -272,14 +272,14 @@ fn busy_ann(essential: List<Need>, optional: List<Need> = []) -> Household {
 }
 
 test "a need that the search gave up on gets the hours that balancing frees" {
-  taxes = Need.task(Task { name: "Taxes", hours: 2, only: ["Ann"] })
+  taxes = task("Taxes", 2, only: ["Ann"])
   made = make(each(busy_ann([taxes]), busy_ann([], [taxes])), effort: 0)
   expect made.coverage.map(row => row.turns) == [[1, 1], [1, 0]]
   expect made.coverage[1].reason is none
 }
 
 test "a bill that the search gave up on gets the money that's freed, and nothing stays held back" {
-  bath = Need.task(Task { name: "Bath", hours: 2, only: ["Ann"], hire_price: 90 })
+  bath = task("Bath", 2, hire: 90, only: ["Ann"])
   made = make(busy_ann([bath, bill("Pills", 70)], [bill("Cable", 30)]), effort: 0)
   expect made.uncovered().is_empty()
 }
@@ -287,7 +287,7 @@ test "a bill that the search gave up on gets the money that's freed, and nothing
 test "the loads are balanced again once such a need is covered" {
   people = [sibling("Ann", 0, 2), sibling("Ben", 0, 2), sibling("Cy", 0, 100)]
   shop = task("Shop", 2, 2)
-  calls = Need.task(Task { name: "Call", hours: 1, times: 2, only: ["Ann", "Ben"] })
+  calls = task("Call", 1, 2, only: ["Ann", "Ben"])
   home = each(family(people, [shop, calls]), family(people, [shop], [calls]))
   expect make(home, effort: 0).coverage.map(row => row.turns) == [[0, 0, 2], [1, 1, 0]]
 }
@@ -315,17 +315,14 @@ fn small_family(edit rng: random.Rng) -> Household {
 fn small_need(edit rng: random.Rng, names: [Name]) -> Need {
   price: Amount = Money.units(rng.below(8) * 499)
   paid_by = if rng.chance(0.5) { rng.choice(names) } else { none }
-  if rng.chance(0.3) { return :bill(Bill { name: "Bill", amount: price, paid_by }) }
+  if rng.chance(0.3) { return bill("Bill", price, paid_by) }
 
-  :task(Task {
-    name: "Task",
-    hours: Hours.units(50 + 50 * rng.below(5)),
-    times: rng.below(4),
-    remote: rng.chance(0.2),
-    only: if rng.chance(0.3) { some(names.filter(_ => rng.chance(0.5))) } else { none },
-    hire_price: if rng.chance(0.6) { price } else { none },
-    paid_by,
-  })
+  hours = Hours.units(50 + 50 * rng.below(5))
+  times = rng.below(4)
+  remote = rng.chance(0.2)
+  only = if rng.chance(0.3) { some(names.filter(_ => rng.chance(0.5))) } else { none }
+  hire = if rng.chance(0.6) { some(price) } else { none }
+  task("Task", hours, times, hire, only, remote, paid_by)
 }
 
 // The model keeps every state that the needs so far could leave, and calls none of the planner.
@@ -592,13 +589,9 @@ fn mixed_family(edit rng: random.Rng) -> Household {
 
 fn mixed_task(edit rng: random.Rng, quarters: Int, times: Int) -> Need {
   price: Amount = Money.units(quarters * rng.between(400, 1000))
-  :task(Task {
-    name: "Task",
-    hours: Hours.units(25 * quarters),
-    times,
-    remote: rng.chance(0.2),
-    hire_price: if rng.chance(0.4) { price } else { none },
-  })
+  remote = rng.chance(0.2)
+  hire = if rng.chance(0.4) { some(price) } else { none }
+  task("Task", Hours.units(25 * quarters), times, hire, remote: remote)
 }
 
 // Whether the plan's needs can be covered with just what it has the family give, and with no less.

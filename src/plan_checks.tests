@@ -1,6 +1,6 @@
 // The search never gives a wrong answer in a test, so the checks are tried on rows made by hand.
 import ./cover { Reason }
-import ./household { Need, Task, Times }
+import ./household { Need, Times }
 import ./samples { bill, family, sibling, task }
 
 // The family has one sibling, who takes `turns`.
@@ -46,7 +46,7 @@ test "an uncovered need is refused if it fits, to the cent and the hundredth of 
   expect covers_what_fits([row(bill("Rent", 100.01), why: why)])
   expect not covers_what_fits([row(task("Visit", 1.5, 2), turns: 1, why: why)])
   expect covers_what_fits([row(task("Visit", 1.51, 2), turns: 1, why: why)])
-  expect covers_what_fits([row(:task(Task { name: "Taxes", hours: 1, only: [] }), why: why)])
+  expect covers_what_fits([row(task("Taxes", 1, only: []), why: why)])
 }
 
 test "an optional need can't be what leaves no room for an essential one" {

@@ -11,8 +11,16 @@ pub fn bill(name: Name, amount: Amount, paid_by: Name? = none) -> Need {
   :bill(Bill { name, amount, paid_by })
 }
 
-pub fn task(name: Name, hours: TaskHours, times: Times = 1, hire: Amount? = none) -> Need {
-  :task(Task { name, hours, times, hire_price: hire })
+pub fn task(
+  name: Name,
+  hours: TaskHours,
+  times: Times = 1,
+  hire: Amount? = none,
+  only: List<Name>? = none,
+  remote: Bool = false,
+  paid_by: Name? = none,
+) -> Need {
+  :task(Task { name, hours, times, remote, only, hire_price: hire, paid_by })
 }
 
 // Gives each sibling, in order, one of these amounts to carry in.

@@ -1,4 +1,4 @@
-import ./household { Amount, Hours, Need, Task, Times }
+import ./household { Amount, Hours, Times }
 import ./outcome { Spending }
 import ./record { Done, Mistake, Paid, Sent }
 import ./samples { bill, carrying, march, march_record, sibling, task }
@@ -101,8 +101,8 @@ test "a sibling's hours add up to 744 at most, whether they're given or counted"
 }
 
 test "a record may go against only, paid_by, and a price or the lack of one" {
-  taxes = Need.task(Task { name: "Taxes", hours: 2, times: 2, only: ["Ann"] })
-  call = Need.task(Task { name: "Call", hours: 0.25, remote: true })
+  taxes = task("Taxes", 2, 2, only: ["Ann"])
+  call = task("Call", 0.25, remote: true)
   closed = close(
     Household { ..march(), essential: [bill("Gas", 80, paid_by: "Ann"), taxes, call] },
     recorded(
