@@ -1,5 +1,7 @@
 // These tests run the real main on a simulated machine.
 import server/scenarios { CommandResult, run_command }
+import ./household { Amount }
+import ./samples { march_household, march_record, three_siblings, visits }
 
 const february: [u8] = embed "../examples/february.json"
 const february_plan: [u8] = embed "../examples/february.txt"
@@ -22,16 +24,6 @@ test "the example's plan is printed" with scenarios {
     expect run_command("in") == CommandResult { stdout: february_plan.utf8_lossy() }
     expect run_command("--effort 3 in") == run_command("in")
   })
-}
-
-fn payments(source: [u8]) -> List<Text> {
-  made = plan.make(household.read(source))
-  made.payments.map(payment => "{payment.from} pays {payment.to} {payment.amount}")
-}
-
-test "the library gives the example's payments" {
-  expect payments(february)
-    == ["Ben pays Mom 554.99", "Ben pays Ann 106.22", "Cara pays Ann 106.18"]
 }
 
 test "an uncovered essential need is listed, and the exit code is 1" with scenarios {
@@ -153,13 +145,12 @@ test "any household with sound names is planned" (drawn: household.Household, ef
   expect report.text(family, made).starts_with("Care plan for ")
 }
 
-const march: [u8] = embed "../examples/march.json"
-const march_record: [u8] = embed "../examples/march-record.json"
 const march_statement: [u8] = embed "../examples/march.txt"
 
 // Closes the example's month, with these amounts carried in.
 fn close_with(actual: [u8], ann: Str = "0", ben: Str = "0") -> CommandResult {
-  family = march.utf8_lossy().replace(`"carried": 200`, `"carried": ` + ann).replace("-200", ben)
+  family =
+    march_household.utf8_lossy().replace(`"carried": 200`, `"carried": ` + ann).replace("-200", ben)
   scenarios.write_file("march", family)
   scenarios.write_file("record", actual)
   run_command("march --close record")
@@ -174,7 +165,7 @@ test "the example's statement is printed, and either file can come from standard
   with_tool(() => {
     printed = CommandResult { stdout: march_statement.utf8_lossy() }
     expect close_with(march_record, "200", "-200") == printed
-    expect run_command("--close record -", input: march) == printed
+    expect run_command("--close record -", input: march_household) == printed
     expect run_command("--close - march", input: march_record) == printed
     expect run_command("--close - -")
       == refusal("the household and the record can't both be read from standard input (see --help)")
@@ -195,7 +186,7 @@ test "only the last --close counts" with scenarios {
   with_tool(() => {
     scenarios.write_file("empty", `{"month": "2027-03"}`)
     scenarios.write_file("record", march_record)
-    expect run_command("- --close empty --close record", input: march)
+    expect run_command("- --close empty --close record", input: march_household)
       == CommandResult { stdout: march_statement.utf8_lossy() }
   })
 }
@@ -277,11 +268,11 @@ test "a name can't send control characters through a statement or its refusal" w
   with_tool(() => {
     name = each("Mom", "Ann", "Rent", "paid")
     scenarios.write_file("record", march_record.replace(name, `X\u001b[2J\n`))
-    ran = run_command("--close record -", input: march.replace(name, `X\u001b[2J\n`))
+    ran = run_command("--close record -", input: march_household.replace(name, `X\u001b[2J\n`))
     expect ran.exit_code == if name == "paid" { 2 } else { 0 }
     expect not (ran.stdout + ran.stderr).has(0x1b)
 
-    refused = run_command("--close record -", input: march)
+    refused = run_command("--close record -", input: march_household)
     expect refused.exit_code == 2
       and not refused.stderr.has(0x1b)
       and refused.stderr.lines().size == 1
@@ -291,36 +282,24 @@ test "a name can't send control characters through a statement or its refusal" w
 test "a damaged record is closed or refused, and never panics" (position: u16, byte: u8) {
   var input = copy march_record
   input[Int(position) % input.size] = byte
-  family = household.read(march)
+  family = household.read(march_household)
   actual = record.read(input) catch _ { return }
   closed = statement.close(family, actual) catch _ { return }
   expect report.statement_text(family, closed).starts_with("Closing statement for ")
 }
 
-const three_siblings = """
-  \{"month": "2027-03", "hour_value": 20, "parent": \{"name": "Mom", "money": 1000},
-   "siblings": [\{"name": "Ann", "money": 400, "hours": 30},
-                \{"name": "Ben", "money": 400, "hours": 30},
-                \{"name": "Cy", "money": 400, "hours": 30}],
-   "essential": [\{"type": "bill", "name": "Rent", "amount": 900},
-                 \{"type": "task", "name": "Visits", "hours": 1, "times": 30}]}
-  """
-
-const visits = """
-  \{"month": "2027-03", "paid": [\{"need": "Rent", "by": "Mom", "amount": 900}],
-   "done": [\{"need": "Visits", "by": "Ann", "times": 18},
-            \{"need": "Visits", "by": "Ben", "times": 12}]}
-  """
-
-// Closes the three siblings' month, with `repay` in the record unless it's none.
+// Closes the three siblings' month. `repay` is as the record spells it, and none leaves it out.
 fn close_repaying(
   repay: Str?,
-  family: Str = three_siblings,
-  actual: Str = visits,
+  parent_money: Amount = 1000,
+  renamed: (Str, Str) = ("Cy", "Cy"),
 ) -> CommandResult {
-  field = if repay is some(amount) { `"repay": ` + amount + ", " } else { "" }
-  scenarios.write_file("record", actual.replace(`"done"`, field + `"done"`))
-  run_command("- --close record", input: family)
+  field = if repay is some(amount) { `,"repay":` + amount } else { "" }
+  actual = json.encode(visits(18, limit: 0)).replace(`,"repay":0.00`, field)
+  family = json.encode(three_siblings(parent_money))
+  (before, after) = renamed
+  scenarios.write_file("record", actual.replace(before, after))
+  run_command("- --close record", input: family.replace(before, after))
 }
 
 test "repayments are printed just before what's carried, and the rest stays as it was"
@@ -350,19 +329,18 @@ test "repayments are printed just before what's carried, and the rest stays as i
 
 test "a repayment isn't counted as money spent" with scenarios {
   with_tool(() => {
-    family = three_siblings.replace("1000", "840")
     unspent = "Money offered and not spent: 1,140.00\n\n"
-    expect close_repaying(none, family).stdout.contains(unspent + "Carried to next month\n")
-    expect close_repaying("1000", family).stdout
+    expect close_repaying(none, parent_money: 840).stdout
+      .contains(unspent + "Carried to next month\n")
+    expect close_repaying("1000", parent_money: 840).stdout
       .contains(unspent + "Repayments\n  Cy repays Ann  140.00\n  Cy repays Ben   20.00\n\n")
   })
 }
 
 test "there's no section for repayments if nothing is repaid" with scenarios {
   with_tool(() => {
-    family = three_siblings.replace("1000", "300")
-    ran = close_repaying("1000", family)
-    expect ran == close_repaying(none, family) and not ran.stdout.contains("Repayments")
+    ran = close_repaying("1000", parent_money: 300)
+    expect ran == close_repaying(none, parent_money: 300) and not ran.stdout.contains("Repayments")
     expect ran.stdout.ends_with("Carried to next month\n  Ann  0.00\n  Ben  0.00\n  Cy   0.00\n")
   })
 }
@@ -379,9 +357,7 @@ test "a repay that isn't an amount is refused by name" with scenarios {
 
 test "a name can't send control characters through a repayment" with scenarios {
   with_tool(() => {
-    name = each("Ann", "Cy")
-    hostile = `X\u001b[2J\n`
-    ran = close_repaying("5", three_siblings.replace(name, hostile), visits.replace(name, hostile))
+    ran = close_repaying("5", renamed: (each("Ann", "Cy"), `X\u001b[2J\n`))
     expect ran.exit_code == 0 and not ran.stdout.has(0x1b)
     expect ran.stdout.lines().size == close_repaying("5").stdout.lines().size
   })

@@ -118,7 +118,7 @@ test "a search that runs out of effort doesn't call the jobs impossible" {
 }
 
 // A month's visits for four siblings, who live 0, 0.5, 1 and 2 hours away.
-fn visits() -> List<Job> {
+fn month_of_visits() -> List<Job> {
   [(75, 28), (100, 12), (150, 8), (200, 8), (250, 4), (300, 4)].map(((hours, times)) => Job {
     times,
     costs: [Size(hours), Size(hours + 50), Size(hours + 100), Size(hours + 200), none],
@@ -129,9 +129,9 @@ test "a month of 64 visits takes little effort, whether it fits or not" {
   var fits = 0
   for hours in 2000..4000 by 25 {
     rooms: List<Size> = [hours, hours, hours, hours, 0]
-    match search(visits(), rooms, 2_000_000) {
+    match search(month_of_visits(), rooms, 2_000_000) {
       :found(counts) => {
-        expect_valid(visits(), rooms, counts)
+        expect_valid(month_of_visits(), rooms, counts)
         fits += 1
       }
       :impossible => expect fits == 0  // More hours never make it harder.

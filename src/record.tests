@@ -15,8 +15,8 @@ test "a number that's out of range, or a missing or unknown field, is refused wi
     ("900", "900.001", "paid[0].amount"),
     ("900", "1000000000.01", "paid[0].amount"),
     (`, "amount": 900`, "", "paid[0].amount"),
-    ("70}]", `70, "times": 745}]`, "paid[3].times"),
-    ("70}]", `70, "hours": 1}]`, "paid[3].hours"),
+    (`"Ben", "amount": 70`, `"Ben", "amount": 70, "times": 745`, "paid[3].times"),
+    (`"Ben", "amount": 70`, `"Ben", "amount": 70, "hours": 1`, "paid[3].hours"),
     (`"times": 3`, `"times": -1`, "done[0].times"),
     (`"times": 3`, `"times": 1.5`, "done[0].times"),
     (`"times": 3`, `"hours": 744.01`, "done[0].hours"),
@@ -36,7 +36,7 @@ test "a number that's out of range, or a missing or unknown field, is refused wi
   panic("{bad} was accepted")
 }
 
-fn refusal(source: Str, home: Household = march()) -> Text {
+fn refusal(source: [u8], home: Household = march()) -> Text {
   actual = read(source)
   actual.check_entries(home) catch e { return "{e}" }
   "accepted"

@@ -1,7 +1,8 @@
-// Short ways to write a household in a test.
+// Short ways to write a household in a test, and the months that several tests share.
 import time
 import ./household { Amount, Bill, Household, MonthHours, Name, Need, Parent, Sibling, Task }
 import ./household { Carried, TaskHours, Times }
+import ./record { Done, Paid, Record }
 
 pub fn sibling(name: Name, money: Amount, hours: MonthHours, travel: MonthHours = 0) -> Sibling {
   Sibling { name, money, hours, travel_hours: travel }
@@ -46,25 +47,32 @@ pub fn family(
   }
 }
 
-// The household that most tests of closing a month use.
+pub const march_household: [u8] = embed "../examples/march.json"
+pub const march_record: [u8] = embed "../examples/march-record.json"
+
+// The example that most tests of closing a month use, with nothing carried in.
 pub fn march() -> Household {
-  Household {
-    ..family(
-      [sibling("Ann", 200, 20, travel: 0.5), sibling("Ben", 1000, 10, travel: 2)],
-      [bill("Rent", 900), bill("Pills", 100), task("Shopping", 1.5, 4, hire: 60)],
-      [bill("Cable", 50)],
-      parent_money: 500,
-    ),
-    month: time.YearMonth { year: 2027, month: 3 },
-  }
+  home = household.read(march_household) catch e { panic("the example can't be read: {e}") }
+  carrying(home, [0, 0])
 }
 
-pub const march_record = """
-  \{"month": "2027-03",
-   "paid": [\{"need": "Rent", "by": "Mom", "amount": 900},
-            \{"need": "Pills", "by": "Ann", "amount": 70},
-            \{"need": "Pills", "by": "Ann", "amount": 60},
-            \{"need": "Shopping", "by": "Ben", "amount": 70}],
-   "done": [\{"need": "Shopping", "by": "Ann", "times": 3}],
-   "sent": [\{"from": "Ben", "to": "Mom", "amount": 300}]}
-  """
+// Ann, Ben and Cy each offer 400.00 and 30 hours.
+pub fn three_siblings(parent_money: Amount = 1000) -> Household {
+  people = [sibling("Ann", 400, 30), sibling("Ben", 400, 30), sibling("Cy", 400, 30)]
+  needs = [bill("Rent", 900), task("Visits", 1, 30)]
+  Household { ..family(people, needs, parent_money: parent_money), month: march().month }
+}
+
+// A record of the three siblings' month. Mom paid the rent, and Ben made the visits that Ann
+// didn't.
+pub fn visits(by_ann: Times, limit: Amount) -> Record {
+  Record {
+    month: march().month,
+    paid: [Paid { need: "Rent", by: "Mom", amount: 900 }],
+    done: [
+      Done { need: "Visits", by: "Ann", times: by_ann },
+      Done { need: "Visits", by: "Ben", times: 30 - by_ann },
+    ],
+    repay: limit,
+  }
+}

@@ -1,7 +1,7 @@
-import ./household { Amount, Hours, Times }
+import ./household { Hours, Times }
 import ./outcome { Spending }
 import ./record { Done, Mistake, Paid, Sent }
-import ./samples { bill, carrying, march, march_record, sibling, task }
+import ./samples { bill, carrying, march, march_record, sibling, task, three_siblings, visits }
 
 fn recorded(paid: List<Paid> = [], done: List<Done> = [], sent: List<Sent> = []) -> Record {
   Record { month: march().month, paid, done, sent }
@@ -135,26 +135,6 @@ test "hours and money on one task take an occasion of each kind, unless either a
   expect close(march(), recorded([Paid { ..odd_paid, amount: 0 }], [odd_done])) succeeds
   expect close(march(), recorded([odd_paid], [Done { ..odd_done, hours: 0 }])) succeeds
   expect close(march(), recorded([odd_paid, paid], [odd_done, done])) succeeds
-}
-
-// Ann, Ben and Cy each offer 400.00 and 30 hours.
-fn three_siblings(parent_money: Amount = 1000) -> Household {
-  people = [sibling("Ann", 400, 30), sibling("Ben", 400, 30), sibling("Cy", 400, 30)]
-  needs = [bill("Rent", 900), task("Visits", 1, 30)]
-  Household { ..samples.family(people, needs, parent_money: parent_money), month: march().month }
-}
-
-// Mom paid the rent, and Ben made the visits that Ann didn't.
-fn visits(by_ann: Times, limit: Amount) -> Record {
-  Record {
-    month: march().month,
-    paid: [Paid { need: "Rent", by: "Mom", amount: 900 }],
-    done: [
-      Done { need: "Visits", by: "Ann", times: by_ann },
-      Done { need: "Visits", by: "Ben", times: 30 - by_ann },
-    ],
-    repay: limit,
-  }
 }
 
 fn Statement.repaying(self) -> List<Text> {
