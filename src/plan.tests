@@ -1,7 +1,11 @@
 import random
-import ./household { Amount, Bill, Carried, Hours, Mistake, Name, Need, Sibling, Task, Times }
-import ./samples { bill, carrying, family, sibling, task }
+import ./balance_model { has_nothing_to_save, is_cheap, least_strain }
+import ./cover_model { after_one, all_offered, model }
+import ./household { Amount, Carried, Hours, Mistake, Need, Sibling, Times }
+import ./random_families { mixed_family, small_family, small_need, with_random_carry }
+import ./readings { all_given, burdens_for, burdens_of, is_lighter, turns_of }
 import ./rota { Given }
+import ./samples { bill, carrying, family, sibling, task }
 import ./strain
 
 test "a family with no siblings or no needs has a plan" {
@@ -51,12 +55,6 @@ test "whoever is behind pays more, within their offer, and nobody is paid what t
   expect make(carrying(Household { ..home, essential: [] }, [500, -500])).payments.is_empty()
   expect make(carrying(home, [50, -49.99])) fails Mistake.unbalanced_carry(0.01)
 }
-
-fn turns_of(home: Household) -> List<List<Int>> {
-  make(home).coverage.map(row => row.turns.map(times => Int(times)))
-}
-
-fn burdens_of(made: Plan) -> List<Money> { made.shares.map(share => share.burden()) }
 
 test "visits are shared by what each can spare" {
   expect turns_of(family([sibling("Ann", 0, 30), sibling("Ben", 0, 10)], [task("Visit", 1, 8)]))
@@ -292,115 +290,6 @@ test "the loads are balanced again once such a need is covered" {
   expect make(home, effort: 0).coverage.map(row => row.turns) == [[0, 0, 2], [1, 1, 0]]
 }
 
-// A small family whose money and hours are often just enough, or just too little.
-fn small_family(edit rng: random.Rng) -> Household {
-  names: List<Name> = ["Ann", "Ben", "Cy"]
-  count = rng.below(4)
-  siblings = List.filled_by(
-    count,
-    at => sibling(
-      names[at],
-      Money.units(rng.below(4) * rng.below(3000)),
-      Hours.units(50 * rng.below(14)),
-      travel: Hours.units(50 * rng.below(3)),
-    ),
-  )
-
-  essential = List.filled_by(rng.below(5), _ => small_need(edit rng, names[..count]))
-  optional = List.filled_by(rng.below(3), _ => small_need(edit rng, names[..count]))
-  home = family(siblings, essential, optional, Money.units(rng.below(2) * rng.below(5000)))
-  Household { ..home, hour_value: Money.units(rng.below(4) * 1111) }
-}
-
-fn small_need(edit rng: random.Rng, names: [Name]) -> Need {
-  price: Amount = Money.units(rng.below(8) * 499)
-  paid_by = if rng.chance(0.5) { rng.choice(names) } else { none }
-  if rng.chance(0.3) { return bill("Bill", price, paid_by) }
-
-  hours = Hours.units(50 + 50 * rng.below(5))
-  times = rng.below(4)
-  remote = rng.chance(0.2)
-  only = if rng.chance(0.3) { some(names.filter(_ => rng.chance(0.5))) } else { none }
-  hire = if rng.chance(0.6) { some(price) } else { none }
-  task("Task", hours, times, hire, only, remote, paid_by)
-}
-
-// The model keeps every state that the needs so far could leave, and calls none of the planner.
-data Left { hours: List<Hours>, money: Money }
-
-fn after_one(need: Need, home: Household, states: Set<Left>, may_spend: Bool) -> Set<Left> {
-  price = match need {
-    :bill(owed) => some(owed.amount)
-    :task(chore) => chore.hire_price
-  }
-
-  var next = Set<Left>()
-  for left in states {
-    if price is some(amount) and amount <= left.money and (may_spend or amount == 0) {
-      _ = next.add(Left { ..left, money: left.money - amount })
-    }
-
-    :task(chore) = need else continue
-    for at, person in home.siblings {
-      if chore.only is some(names) and not names.has(person.name) { continue }
-      var after = left
-      after.hours[at] -= chore.hours
-      if not chore.remote { after.hours[at] -= person.travel_hours }
-      if after.hours[at] >= 0 { _ = next.add(after) }
-    }
-  }
-
-  next
-}
-
-// Covers what it can of a need, and returns how many occasions are left uncovered.
-fn model_cover(need: Need, home: Household, edit states: Set<Left>, may_spend: Bool) -> Int {
-  var uncovered = if need is :task(chore) { Int(chore.times) } else { 1 }
-  while uncovered > 0 {
-    next = after_one(need, home, states, may_spend)
-    if next.is_empty() { break }
-    states = next
-    uncovered -= 1
-  }
-
-  uncovered
-}
-
-fn all_offered(home: Household) -> Left {
-  var money: Money = home.parent.money
-  for person in home.siblings { money += person.money }
-  Left { hours: home.siblings.map(person => Hours(person.hours)), money }
-}
-
-// `held` is the money that's kept for an uncovered essential need, if one has a price.
-data Expected { uncovered: List<Int>, held: Money? }
-
-fn model(home: Household) -> Expected {
-  var states = Set.of([all_offered(home)])
-  var uncovered = List<Int>(), may_spend = true
-  for need in home.essential {
-    short = model_cover(need, home, edit states, true)
-    uncovered.push(short)
-    if short > 0 and (need is :bill(_) or need is :task(Task { hire_price: some(_), .. })) {
-      may_spend = false
-    }
-  }
-
-  // Money that's held is the most that could be left over, and none of it can be touched.
-  var held: Money? = none
-  if not may_spend {
-    most = states.map(left => left.money).max() else panic("there's always a state")
-    states.retain(left => left.money == most)
-    held = most
-  }
-
-  for need in home.optional {
-    uncovered.push(model_cover(need, home, edit states, may_spend))
-  }
-
-  Expected { uncovered, held }
-}
-
 test "a need is uncovered only if no arrangement fits it in beside the needs before it" {
   var rng = random.new(1), short = 0
   for _ in 0..3000 {
@@ -485,67 +374,6 @@ test "optional needs never change what's essential, even when the search gives u
   }
 }
 
-// What an arrangement leaves, and the price of all the cheap help that it passes over.
-data Arranged { left: Left, passed_over: Money = 0 }
-
-// The least strain of any way to cover every need, by trying them all. One that leaves the parent
-// money only counts if it passes over no more cheap help than the plan does. Nor does one count if
-// it leaves a saving unmade, since a plan has to make that even if it then has to hire cheap help.
-fn least_strain(made: Plan, home: Household) -> F64 {
-  var states = Set.of([Arranged { left: all_offered(home) }]), allowed: Money = 0
-  for row in made.coverage {
-    for at, person in home.siblings {
-      allowed += cheap_price(row.need, person, home) * row.turns[at]
-    }
-
-    for _ in 0..row.need.times() {
-      states = Set.of(states.keys().flat_map(state => arranged_with(row.need, home, state)))
-    }
-  }
-
-  var least = F64.infinity()
-  for state in states {
-    has_parent_money = home.funds() - state.left.money < home.parent.money
-    if has_parent_money and state.passed_over > allowed { continue }
-
-    measured = strain.of(given_leaving(state.left, home), home)
-    if measured < least and not states.any(other => leaves_more(other.left, state.left)) {
-      least = measured
-    }
-  }
-
-  least
-}
-
-fn given_leaving(left: Left, home: Household) -> Given {
-  Given {
-    hours: List.filled_by(left.hours.size, at => home.siblings[at].hours - left.hours[at]),
-    money: home.funds() - left.money,
-  }
-}
-
-fn leaves_more(one: Left, other: Left) -> Bool {
-  one != other
-    and one.money >= other.money
-    and every at in 0..one.hours.size { one.hours[at] >= other.hours[at] }
-}
-
-fn arranged_with(need: Need, home: Household, state: Arranged) -> List<Arranged> {
-  after_one(need, home, Set.of([state.left]), true).map(left => {
-    var passed_over = state.passed_over
-    for at, person in home.siblings {
-      if left.hours[at] < state.left.hours[at] { passed_over += cheap_price(need, person, home) }
-    }
-
-    Arranged { left, passed_over }
-  })
-}
-
-// The price of one occasion if the help is cheap beside this sibling's time, or else 0.
-fn cheap_price(need: Need, person: Sibling, home: Household) -> Money {
-  if need.price() is some(price) and is_cheap(need, person, home) { price } else { 0 }
-}
-
 test "balancing nearly always finds the best arrangement for a small family" {
   var rng = random.new(3), tried = 0, missed = 0
   while tried < 1000 {
@@ -560,55 +388,6 @@ test "balancing nearly always finds the best arrangement for a small family" {
 
   // In these three, the better arrangement takes several shifts at once that don't form a chain.
   expect missed <= 3
-}
-
-// A month with a long stay and many short errands, which the siblings may have to travel for.
-fn mixed_family(edit rng: random.Rng) -> Household {
-  names: List<Name> = ["Ann", "Ben", "Cy"]
-  siblings = List.filled_by(
-    rng.between(2, 3),
-    at => sibling(
-      names[at],
-      Money.units(rng.below(3) * 5000),
-      Hours.units(100 * rng.between(8, 24)),
-      travel: Hours.units(50 * rng.below(4)),
-    ),
-  )
-
-  var needs = [
-    mixed_task(edit rng, quarters: rng.between(24, 48), times: rng.between(1, 2)),
-    mixed_task(edit rng, quarters: rng.between(1, 4), times: rng.between(4, 10)),
-    mixed_task(edit rng, quarters: rng.between(1, 8), times: rng.below(5)),
-    bill("Bill", Money.units(rng.below(3) * 3000)),
-  ]
-
-  rng.shuffle(edit needs)
-  cut = rng.between(2, 4)
-  family(siblings, needs[..cut], needs[cut..], Money.units(rng.below(3) * 10_000))
-}
-
-fn mixed_task(edit rng: random.Rng, quarters: Int, times: Int) -> Need {
-  price: Amount = Money.units(quarters * rng.between(400, 1000))
-  remote = rng.chance(0.2)
-  hire = if rng.chance(0.4) { some(price) } else { none }
-  task("Task", Hours.units(25 * quarters), times, hire, remote: remote)
-}
-
-// Whether the plan's needs can be covered with just what it has the family give, and with no less.
-fn has_nothing_to_save(made: Plan, home: Household) -> Bool {
-  given = all_given(made)
-  var states = Set.of([Left { hours: given.hours, money: given.money }])
-  for row in made.coverage {
-    for _ in 0..row.need.times() - row.uncovered {
-      states = after_one(row.need, home, states, true)
-    }
-  }
-
-  states.keys() == [Left { hours: home.siblings.map(_ => Hours.units(0)), money: 0 }]
-}
-
-fn all_given(made: Plan) -> Given {
-  Given { hours: made.shares.map(share => Hours(share.hours)), money: total_cost(made.coverage) }
 }
 
 test "no hours or money could be saved without adding to someone's hours or to the spending" {
@@ -641,18 +420,6 @@ test "with long and short tasks, 99 plans in 100 come within 5% of the least str
 }
 
 test "so they do with amounts carried" { expect count_misses(is_carrying: true) <= 10 }
-
-// The amounts run from cents to far more than anyone offers.
-fn with_random_carry(edit rng: random.Rng, take home: Household) -> Household {
-  most = Int(10).pow(rng.between(2, 9))
-  for at in 1..home.siblings.size {
-    amount = Money.units(rng.between(-most, most))
-    home.siblings[at].carried += amount
-    home.siblings[at - 1].carried -= amount
-  }
-
-  home
-}
 
 test "whatever is carried, the same needs are covered, and nothing could be saved for free" {
   var rng = random.new(8), steered = 0
@@ -693,17 +460,6 @@ test "whatever is carried, another hour or another 10.00 never lowers the strain
   }
 }
 
-// Each sibling's burden and then the parent's cash, for these hours and this spending.
-fn burdens_for(given: Given, home: Household) -> List<Money> {
-  divided = shares.divide(home, given.money, given.hours)
-  divided.siblings.map(share => share.burden()) + [divided.parent]
-}
-
-// Whether some burden is lower in `one`, and none is higher.
-fn is_lighter(one: [Money], other: [Money]) -> Bool {
-  one != other and every at in 0..one.size { one[at] <= other[at] }
-}
-
 test "with amounts carried, a plan does as well as leaving the tasks where they'd be with none" {
   var rng = random.new(12)
   for _ in 0..4000 {
@@ -714,12 +470,6 @@ test "with amounts carried, a plan does as well as leaving the tasks where they'
     expect strain.of(all_given(made), home) <= strain.of(all_given(usual), home)
     expect not is_lighter(burdens_for(all_given(usual), home), burdens_for(all_given(made), home))
   }
-}
-
-fn is_cheap(need: Need, person: Sibling, home: Household) -> Bool {
-  price = need.price() else return false
-  hours = need.hours_for(person) else return false
-  price.units * 100 < hours.units * home.hour_value.units
 }
 
 // The claim covers help that the parent can pay for in full. Here the siblings may pay the rest.
