@@ -1,3 +1,8 @@
+import random
+import ./cover_model { after_one, all_offered, model }
+import ./coverage { total_cost }
+import ./plan { make }
+import ./random_families { small_family }
 import ./samples { bill, family, sibling, task }
 
 fn cover_of(home: Household, effort: Int = 1_000_000) -> Cover {
@@ -94,4 +99,84 @@ test "nothing optional is covered if the search gave up on an essential need" {
 
   expect cover_of(home).reasons == [none, none, none, :no_room]
   expect cover_of(home, effort: 0).reasons == [none, :search_limit, :held_back, :held_back]
+}
+
+// With no effort, the search gives up on whatever doesn't fit at once. Ann is given both trips to
+// the shop, and is only relieved of one when the loads are balanced.
+fn busy_ann(essential: List<Need>, optional: List<Need> = []) -> Household {
+  family([sibling("Ann", 100, 4), sibling("Ben", 0, 4)], [task("Shop", 2, 2)] + essential, optional)
+}
+
+test "a need that the search gave up on gets the hours that balancing frees" {
+  taxes = task("Taxes", 2, only: ["Ann"])
+  made = make(each(busy_ann([taxes]), busy_ann([], [taxes])), effort: 0)
+  expect made.coverage.map(row => row.turns) == [[1, 1], [1, 0]]
+  expect made.coverage[1].reason is none
+}
+
+test "a bill that the search gave up on gets the money that's freed, and nothing stays held back" {
+  bath = task("Bath", 2, hire: 90, only: ["Ann"])
+  made = make(busy_ann([bath, bill("Pills", 70)], [bill("Cable", 30)]), effort: 0)
+  expect made.uncovered().is_empty()
+}
+
+test "the loads are balanced again once a need that the search gave up on is covered" {
+  people = [sibling("Ann", 0, 2), sibling("Ben", 0, 2), sibling("Cy", 0, 100)]
+  shop = task("Shop", 2, 2)
+  calls = task("Call", 1, 2, only: ["Ann", "Ben"])
+  home = each(family(people, [shop, calls]), family(people, [shop], [calls]))
+  expect make(home, effort: 0).coverage.map(row => row.turns) == [[0, 0, 2], [1, 1, 0]]
+}
+
+test "a need is uncovered only if no arrangement fits it in beside the needs before it" {
+  var rng = random.new(1), short = 0
+  for _ in 0..3000 {
+    home = small_family(edit rng)
+    made = make(home)
+    expect made.coverage.map(row => Int(row.uncovered)) == model(home).uncovered
+    for row in made.coverage { expect (row.reason is none) == (row.uncovered == 0) }
+    if not made.uncovered().is_empty() { short += 1 }
+  }
+
+  expect 1000 < short < 2500  // Both kinds of month are well represented.
+}
+
+test "while an essential need with a price is uncovered, the least is spent and the rest is held" {
+  var rng = random.new(4), holding = 0
+  for _ in 0..3000 {
+    home = small_family(edit rng)
+    made = make(home)
+    held = model(home).held
+    if held is some(money) {
+      expect all_offered(home).money - total_cost(made.coverage) == money
+      holding += 1
+    }
+
+    for i, row in made.coverage {
+      if row.uncovered == 0 { continue }
+      is_held = i >= home.essential.size and held is not none and row.need.price() is not none
+      expect row.reason == if is_held { :held_back } else { :no_room }
+    }
+  }
+
+  expect 500 < holding < 2500
+}
+
+test "a search with little effort never says that there's no room for a need that fits" {
+  var rng = random.new(5), given_up = 0
+  for _ in 0..6000 {
+    home = small_family(edit rng).without_optional()
+    var states = Set.of([all_offered(home)])
+    for row in make(home, rng.below(100)).coverage {
+      for _ in 0..row.need.times() - row.uncovered {
+        states = after_one(row.need, home, states, true)
+      }
+
+      expect not states.is_empty() and row.reason != :held_back
+      if row.reason == :no_room { expect after_one(row.need, home, states, true).is_empty() }
+      if row.reason == :search_limit { given_up += 1 }
+    }
+  }
+
+  expect given_up > 100
 }

@@ -479,7 +479,8 @@ test "a payment of 0.00 is only shown for a bill that's covered" with scenarios 
     ran = close_month(family, """
       "paid": [
         \{"need": "Rent", "by": "Mom", "amount": 900}, \{"need": "Rent", "by": "Ann", "amount": 0},
-        \{"need": "Water", "by": "Ben", "amount": 12.50}, \{"need": "Cable", "by": "Ben", "amount": 0}]
+        \{"need": "Water", "by": "Ben", "amount": 12.50},
+        \{"need": "Cable", "by": "Ben", "amount": 0}]
       """)
 
     expect ran.exit_code == 0

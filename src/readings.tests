@@ -21,7 +21,8 @@ pub fn burdens_for(given: Given, home: Household) -> List<Money> {
   divided.siblings.map(share => share.burden()) + [divided.parent]
 }
 
-// Whether some burden is lower in `one`, and none is higher.
+// Whether some burden is lower in `one`, and none is higher. hiring.stet has its own, which the
+// tests mustn't use to judge it.
 pub fn is_lighter(one: [Money], other: [Money]) -> Bool {
   one != other and every at in 0..one.size { one[at] <= other[at] }
 }

@@ -47,6 +47,10 @@ pub fn family(
   }
 }
 
+pub fn at_25_an_hour(siblings: List<Sibling>, needs: List<Need>, carried: [Carried]) -> Household {
+  carrying(Household { ..family(siblings, needs), hour_value: 25 }, carried)
+}
+
 pub const march_household: [u8] = embed "../examples/march.json"
 pub const march_record: [u8] = embed "../examples/march-record.json"
 
