@@ -9,6 +9,9 @@ import subprocess
 from collections import Counter
 from decimal import Decimal
 
+import tables
+from tables import number
+
 
 def make_family(seed, sibling_count, task_count, bill_count):
     rng = random.Random(seed)
@@ -64,14 +67,6 @@ def with_carry(seed, family):
     return dict(family, siblings=siblings)
 
 
-def number(text):
-    return Decimal(text.replace(",", ""))
-
-
-def rows_of(section):
-    return [re.split(r"  +", line.strip()) for line in section.splitlines()[1:] if line != "  none"]
-
-
 def check_priority(family, covered, uncovered):
     essential = {need["name"]: need for need in family["essential"]}
     optional_rows = [row for row in covered if row[0] not in essential]
@@ -94,10 +89,10 @@ def check(family):
     family = json.loads(source, parse_float=Decimal)
     needs = {need["name"]: need for need in family["essential"] + family["optional"]}
     people = {person["name"]: person for person in family["siblings"] + [family["parent"]]}
-    covered, shares, payments, uncovered = map(rows_of, ran.stdout.split("\n\n")[1:5])
+    plan = tables.read(ran.stdout)
 
     occasions, hours, out_of_pocket = Counter(), Counter(), Counter()
-    for name, how, *cost in covered[:-1]:
+    for name, how, *cost in plan.covered:
         need = needs[name]
         turns = {who: int(times) for who, times in re.findall(r"(\w+) x(\d+)", how)}
         paid = 1 if need["type"] == "bill" else turns.pop("hired", 0)
@@ -110,24 +105,23 @@ def check(family):
             assert who in need.get("only", people)
             travel = 0 if need["remote"] else people[who]["travel_hours"]
             hours[who] += times * (need["hours"] + travel)
-    assert number(covered[-1][1]) == sum(out_of_pocket.values())
+    assert plan.total == sum(out_of_pocket.values())
 
     spent = sum(out_of_pocket.values())
-    assert number(ran.stdout.split()[-1]) == sum(each["money"] for each in people.values()) - spent
+    assert plan.unspent == sum(each["money"] for each in people.values()) - spent
 
-    check_priority(family, covered[:-1], uncovered)
-    for name, _, missing, _ in uncovered:
+    check_priority(family, plan.covered, plan.uncovered)
+    for name, _, missing, _ in plan.uncovered:
         occasions[name] += int(missing.split()[0]) if " of " in missing else 1
     for name, need in needs.items():
         assert occasions[name] == need.get("times", 1), name
 
-    for who, amount in payments:
-        payer, payee = who.split(" pays ")
-        out_of_pocket[payer] += number(amount)
-        out_of_pocket[payee] -= number(amount)
+    for payer, payee, amount in plan.payments:
+        out_of_pocket[payer] += amount
+        out_of_pocket[payee] -= amount
 
-    assert len(shares) == len(people) + 1
-    for name, cash, *time in shares[1:]:
+    assert len(plan.shares) == len(people)
+    for name, cash, *time in plan.shares:
         assert 0 <= number(cash.split()[0]) == out_of_pocket[name] <= people[name]["money"], name
         if time:
             assert number(time[0].split()[0]) == hours[name] <= people[name]["hours"], name
@@ -144,7 +138,7 @@ for seed in range(200):
 
     # Whatever is carried, the rules hold and the same needs are uncovered.
     steered = check(with_carry(seed, family))
-    assert steered.split("\n\n")[4] == plan.split("\n\n")[4], seed
+    assert tables.read(steered).uncovered == tables.read(plan).uncovered, seed
 
 large = make_family(0, sibling_count=12, task_count=60, bill_count=1000)
 check(large)

@@ -11,6 +11,8 @@ from collections import Counter
 from fractions import Fraction
 from math import ceil, floor
 
+import tables
+
 most_money = 100_000_000_000
 most_hours = 74_400
 load_step = Fraction(1, 2**47)
@@ -35,12 +37,8 @@ def run(family, record):
         return subprocess.run(command, input=source, capture_output=True, text=True)
 
 
-def number(text):
-    return int(Fraction(text.split()[0].replace(",", "")) * 100)
-
-
-def rows_of(section):
-    return [re.split(r"  +", line.strip()) for line in section.splitlines()[1:] if line != "  none"]
+def hundredths(cell):
+    return int(tables.number(cell) * 100)
 
 
 # Each cent goes to whoever it leaves with the lightest load, in whole steps, or to the first of
@@ -64,18 +62,135 @@ def split(total, stakes):
     return paid
 
 
+# What a record adds up to.
+class Totals:
+    def __init__(self, family, record):
+        self.needs = {need["name"]: need for need in family["essential"] + family["optional"]}
+        self.bills = {name: n["amount"] for name, n in self.needs.items() if n["type"] == "bill"}
+        self.funds = sum(each["money"] for each in [family["parent"]] + family["siblings"])
+        self.add_paid(record["paid"])
+        self.add_done(record["done"], family["siblings"])
+        self.spent = sum(self.paid.values())
+        self.missing = {
+            name: need.get("times", 1) - self.hired[name] - self.made[name]
+            for name, need in self.needs.items()
+        }
+
+    # `cost` and `hired` are by need, and `paid` is by need and payer.
+    def add_paid(self, entries):
+        self.cost, self.hired, paid = Counter(), Counter(), Counter()
+        for entry in entries:
+            name = entry["need"]
+            self.cost[name] += entry["amount"]
+            paid[name, entry["by"]] += entry["amount"]
+            self.hired[name] = 1 if name in self.bills else self.hired[name] + entry.get("times", 1)
+        unpaid = {name for name, listed in self.bills.items() if listed and not self.cost[name]}
+        for name in unpaid:
+            self.hired[name] = 0
+        self.paid = {key: cents for key, cents in paid.items() if key[0] not in unpaid}
+
+    # `made` and `time_on` are by need, and `hours` is by sibling.
+    def add_done(self, entries, siblings):
+        travel = {sibling["name"]: sibling["travel_hours"] for sibling in siblings}
+        self.made, self.time_on, self.hours = Counter(), Counter(), Counter()
+        for entry in entries:
+            task, times = self.needs[entry["need"]], entry.get("times", 1)
+            each = task["hours"] + (0 if task["remote"] else travel[entry["by"]])
+            self.made[entry["need"]] += times
+            self.time_on[entry["need"]] += entry.get("hours", times * each)
+            self.hours[entry["by"]] += entry.get("hours", times * each)
+
+    def must_be_refused(self):
+        has_both = [name for name in self.needs if self.time_on[name] and self.cost[name]]
+        return (
+            self.spent > self.funds
+            or min(self.missing.values()) < 0
+            or max(self.hours.values(), default=0) > most_hours
+            or any(not (self.hired[name] and self.made[name]) for name in has_both)
+        )
+
+
+def check_uncovered(rows, totals):
+    assert {row[0] for row in rows} == {name for name, times in totals.missing.items() if times}
+    for name, _, count, why in rows:
+        assert why == "not recorded", why
+        assert name in totals.bills or tables.number(count) == totals.missing[name], name
+
+
+def check_covered(statement, totals):
+    shown = {
+        (row[0], who): hundredths(amount)
+        for row in statement.covered
+        for who, amount in re.findall(r"(\w+) paid ([\d,]+\.\d\d)", row[1])
+    }
+    assert shown == totals.paid
+    assert statement.total is None or statement.total * 100 == totals.spent
+    assert statement.unspent * 100 == totals.funds - totals.spent
+    for name, how, *_ in statement.covered:
+        listed = [hundredths(cell) for cell in re.findall(r", listed at ([\d,]+\.\d\d)$", how)]
+        differs = name in totals.bills and totals.bills[name] != totals.cost[name]
+        assert listed == ([totals.bills[name]] if differs else []), how
+
+
+# The parent's cash, and each sibling's cash and burden, and the size of their offer.
+class Shares:
+    def __init__(self, family, totals):
+        def worth(time):
+            return (time * family["hour_value"] + 50) // 100
+
+        siblings = family["siblings"]
+        self.sizes = [each["money"] + worth(each["hours"]) for each in siblings]
+        credits = [worth(totals.hours[each["name"]]) for each in siblings]
+        stakes = [
+            (sibling["money"], credit + sibling["carried"], size)
+            for sibling, credit, size in zip(siblings, credits, self.sizes)
+        ]
+        self.from_parent = min(totals.spent, family["parent"]["money"])
+        self.cash = split(totals.spent - self.from_parent, stakes)
+        self.burdens = [cents + credit for cents, credit in zip(self.cash, credits)]
+
+    # How far ahead each sibling is before any repayment.
+    def ahead(self, siblings):
+        total = sum(self.burdens)
+        unlimited = [(total if size else 0, 0, size) for size in self.sizes]
+        fair = split(total, unlimited) if any(self.sizes) else self.burdens
+        return [s["carried"] + given - part for s, given, part in zip(siblings, self.burdens, fair)]
+
+
+def check_shares(rows, siblings, totals, shares):
+    assert [hundredths(row[1]) for row in rows] == [shares.from_parent] + shares.cash
+    for row, sibling, burden, size in zip(rows[1:], siblings, shares.burdens, shares.sizes):
+        assert (hundredths(row[2]), hundredths(row[4])) == (totals.hours[row[0]], burden), row
+        if size:
+            load = Fraction(100 * (burden + sibling["carried"]), size)
+            assert abs(int(row[-1][:-1]) - load) <= Fraction(1, 2), row
+
+
+def check_settled(payments, family, record, shares):
+    out_of_pocket = Counter()
+    for entry in record["paid"]:
+        out_of_pocket[entry["by"]] += entry["amount"]
+    transfers = [(entry["from"], entry["to"], entry["amount"]) for entry in record["sent"]]
+    transfers += [(payer, payee, amount * 100) for payer, payee, amount in payments]
+    for payer, payee, amount in transfers:
+        out_of_pocket[payer] += amount
+        out_of_pocket[payee] -= amount
+    people = [family["parent"]] + family["siblings"]
+    assert [out_of_pocket[each["name"]] for each in people] == [shares.from_parent] + shares.cash
+
+
 # Checks the printed repayments, and returns how far ahead each sibling is after them.
 def check_repayments(rows, siblings, cash, ahead, limit):
     due = [min(max(-lead, 0), limit, s["money"] - c) for s, c, lead in zip(siblings, cash, ahead)]
     received = split(sum(due), [(max(lead, 0), 0, max(lead, 0)) for lead in ahead])
     places = {sibling["name"]: at for at, sibling in enumerate(siblings)}
-    pairs = [tuple(places[name] for name in who.split(" repays ")) for who, _ in rows]
+    pairs = [(places[payer], places[payee]) for payer, payee, _ in rows]
     assert pairs == sorted(set(pairs)), rows
     sent, got = [0] * len(siblings), [0] * len(siblings)
-    for (payer, payee), (_, amount) in zip(pairs, rows):
-        assert number(amount) > 0, rows
-        sent[payer] += number(amount)
-        got[payee] += number(amount)
+    for (payer, payee), (_, _, amount) in zip(pairs, rows):
+        assert amount > 0, rows
+        sent[payer] += amount * 100
+        got[payee] += amount * 100
     assert (sent, got) == (due, received), (rows, due, received)
 
     seen["repaid"] += any(due)
@@ -85,94 +200,23 @@ def check_repayments(rows, siblings, cash, ahead, limit):
 
 # Returns what each sibling carries out, or none if the record has to be refused.
 def check(family, record):
-    parent, siblings = family["parent"], family["siblings"]
-    needs = {need["name"]: need for need in family["essential"] + family["optional"]}
-    travel = {sibling["name"]: sibling["travel_hours"] for sibling in siblings}
-    hours, paid, out_of_pocket = Counter(), Counter(), Counter()
-    hired, made, cost, time_on = Counter(), Counter(), Counter(), Counter()
-    for entry in record["paid"]:
-        cost[entry["need"]] += entry["amount"]
-        paid[entry["need"], entry["by"]] += entry["amount"]
-        out_of_pocket[entry["by"]] += entry["amount"]
-        if needs[entry["need"]]["type"] == "bill":
-            hired[entry["need"]] = 1
-        else:
-            hired[entry["need"]] += entry.get("times", 1)
-    for entry in record["done"]:
-        task, times = needs[entry["need"]], entry.get("times", 1)
-        each = task["hours"] + (0 if task["remote"] else travel[entry["by"]])
-        made[entry["need"]] += times
-        time_on[entry["need"]] += entry.get("hours", times * each)
-        hours[entry["by"]] += entry.get("hours", times * each)
-    bills = {name: need["amount"] for name, need in needs.items() if need["type"] == "bill"}
-    unpaid = {name for name, listed in bills.items() if listed and not cost[name]}
-    for name in unpaid:
-        hired[name] = 0
-    paid = {(name, who): amount for (name, who), amount in paid.items() if name not in unpaid}
-    occasions = hired + made
-    missing = {name: need.get("times", 1) - occasions[name] for name, need in needs.items()}
-    has_both = [name for name in needs if time_on[name] and cost[name]]
-    earns_twice = any(not (hired[name] and made[name]) for name in has_both)
-    spent = sum(paid.values())
-    funds = parent["money"] + sum(sibling["money"] for sibling in siblings)
-
+    totals = Totals(family, record)
     ran = run(family, record)
-    is_overworked = max(hours.values(), default=0) > most_hours
-    if spent > funds or min(missing.values()) < 0 or is_overworked or earns_twice:
+    if totals.must_be_refused():
         assert (ran.returncode, ran.stdout) == (2, "") and ran.stderr, ran
         return None
-    assert ran.returncode == any(missing[need["name"]] for need in family["essential"]), ran
+    assert ran.returncode == any(totals.missing[need["name"]] for need in family["essential"]), ran
 
-    sections = ran.stdout.split("\n\n")
-    repayments = []
-    if sections[-2].startswith("Repayments\n"):
-        repayments = rows_of(sections.pop(-2))
-        assert repayments
-    covered, shares, payments, uncovered, _, carried = map(rows_of, sections[1:])
-    assert number(sections[5].split()[-1]) == funds - spent
-    assert {row[0] for row in uncovered} == {name for name in needs if missing[name]}
-    for name, _, count, why in uncovered:
-        assert why == "not recorded", why
-        assert needs[name]["type"] == "bill" or number(count) == 100 * missing[name], name
-    shown = {
-        (row[0], who): number(amount)
-        for row in covered[:-1]
-        for who, amount in re.findall(r"(\w+) paid ([\d,]+\.\d\d)", row[1])
-    }
-    assert shown == paid and (not covered or number(covered[-1][1]) == spent)
-    for name, how, *_ in covered[:-1]:
-        listed = [number(amount) for amount in re.findall(r", listed at ([\d,]+\.\d\d)$", how)]
-        assert listed == ([bills[name]] if name in bills and bills[name] != cost[name] else []), how
+    statement = tables.read(ran.stdout)
+    siblings, shares = family["siblings"], Shares(family, totals)
+    check_covered(statement, totals)
+    check_uncovered(statement.uncovered, totals)
+    check_shares(statement.shares, siblings, totals, shares)
+    check_settled(statement.payments, family, record, shares)
 
-    def worth(time):
-        return (time * family["hour_value"] + 50) // 100
-
-    sizes = [each["money"] + worth(each["hours"]) for each in siblings]
-    credits = [worth(hours[each["name"]]) for each in siblings]
-    stakes = [(s["money"], c + s["carried"], size) for s, c, size in zip(siblings, credits, sizes)]
-    from_parent = min(spent, parent["money"])
-    cash = split(spent - from_parent, stakes)
-    burdens = [cents + credit for cents, credit in zip(cash, credits)]
-    assert [number(row[1]) for row in shares[1:]] == [from_parent] + cash
-    for row, sibling, burden, size in zip(shares[2:], siblings, burdens, sizes):
-        assert (number(row[2]), number(row[4])) == (hours[row[0]], burden), row
-        if size:
-            load = Fraction(100 * (burden + sibling["carried"]), size)
-            assert abs(int(row[-1][:-1]) - load) <= Fraction(1, 2), row
-
-    transfers = [(entry["from"], entry["to"], entry["amount"]) for entry in record["sent"]]
-    transfers += [(*who.split(" pays "), number(amount)) for who, amount in payments]
-    for payer, payee, amount in transfers:
-        out_of_pocket[payer] += amount
-        out_of_pocket[payee] -= amount
-    assert [out_of_pocket[each["name"]] for each in [parent] + siblings] == [from_parent] + cash
-
-    total = sum(burdens)
-    unlimited = [(total if size else 0, 0, size) for size in sizes]
-    fair = split(total, unlimited) if any(sizes) else burdens
-    ahead = [s["carried"] + burden - part for s, burden, part in zip(siblings, burdens, fair)]
-    carried_out = check_repayments(repayments, siblings, cash, ahead, record.get("repay", 0))
-    assert [number(row[1]) for row in carried] == carried_out and sum(carried_out) == 0
+    ahead, limit = shares.ahead(siblings), record.get("repay", 0)
+    carried_out = check_repayments(statement.repayments, siblings, shares.cash, ahead, limit)
+    assert [amount * 100 for amount in statement.carried] == carried_out and sum(carried_out) == 0
     return carried_out
 
 
