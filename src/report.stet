@@ -12,12 +12,13 @@ import ./statement { Statement }
 pub fn text(family: Household, made: Plan) -> Text {
   lines = made.coverage.map(row => planned_line(family, row))
   spent = total_cost(made.coverage)
+  uncovered_needs = uncovered(family, lines)
   sections = [
     title("Care plan", family),
     covered(lines, spent),
     share_table(family, made.parent_cash, made.shares),
     payments("Settling payments", "pays", made.payments),
-    uncovered(family, lines),
+    uncovered_needs,
     unspent(family, spent),
   ]
 
@@ -27,12 +28,13 @@ pub fn text(family: Household, made: Plan) -> Text {
 pub fn statement_text(family: Household, closed: Statement) -> Text {
   lines = closed.coverage.map(row => recorded_line(family, row))
   spent = closed.coverage.sum(row => row.cost())
+  uncovered_needs = uncovered(family, lines)
   var sections: List<Text> = [
     title("Closing statement", family),
     covered(lines, spent),
     share_table(family, closed.parent_cash, closed.shares),
     payments("Settling payments", "pays", closed.payments),
-    uncovered(family, lines),
+    uncovered_needs,
     unspent(family, spent),
   ]
 
@@ -130,13 +132,13 @@ fn done_by(family: Household, turns: [Times]) -> List<Text> {
   parts
 }
 
-fn covered(lines: [Line], spent: Money) -> Text {
+// This takes the lines so that their text isn't copied.
+fn covered(take lines: List<Line>, spent: Money) -> Text {
   var rows = List<Row>()
-  for line in lines {
-    how = line.covered_by else continue
-    var cells: Row = [line.need.name(), how]
-    if line.cost is some(amount) { cells.push(money(amount)) }
-    rows.push(cells)
+  for line in take lines {
+    how = take line.covered_by else continue
+    name = line.need.name()
+    rows.push(if line.cost is some(amount) { [name, how, money(amount)] } else { [name, how] })
   }
 
   if not rows.is_empty() { rows.push(["Total", "", money(spent)]) }
