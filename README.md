@@ -1,92 +1,190 @@
 # Siblings sharing parent care
 
-Divides an aging parent's bills and errands among their adult children by what each can spare, and
-counts time given alongside money paid. It gives the month's plan, the payments that settle it and
-the needs that are left uncovered. At the end of the month, it settles what really happened and
-carries the difference forward. It's a Stet library, with a small command.
+This program divides an aging parent's bills and errands among their adult children, by what each
+can spare. It counts the time that they give alongside the money that they pay. Before a month
+begins, it makes a plan of who does what and who pays whom. When the month is over, it settles what
+really happened, and says how far ahead or behind each sibling is for the next one. It's a Stet
+library, with a small command.
 
-    stet build
-    tmp/main examples/february.json
+## A first plan
+Run `stet build`, which writes the command to `tmp/main`. Then give it a household as JSON, and it
+prints the plan.
 
-That prints [examples/february.txt](examples/february.txt). Give `-` to read standard input. The
-exit code is 0 if every essential need is covered, 1 if one isn't, and 2 for bad input or failed
-output.
+```sh
+tmp/main - <<'END'
+{"month": "2027-01", "hour_value": 20,
+ "parent": {"name": "Mom", "money": 500},
+ "siblings": [{"name": "Ann", "money": 200, "hours": 20},
+              {"name": "Ben", "money": 520, "hours": 4, "travel_hours": 3}],
+ "essential": [{"type": "bill", "name": "Rent", "amount": 900},
+               {"type": "task", "name": "Shopping", "hours": 2, "times": 4}],
+ "optional": [{"type": "bill", "name": "Lift chair", "amount": 1500}]}
+END
+```
+```text
+Care plan for Mom, 2027-01
 
-## Describing a month
-Start from [examples/february.json](examples/february.json). Money and hours have up to two decimal
-places. An amount can be up to 1,000,000,000, and hours and `times` up to 744, the hours in a month.
+Covered needs
+  Rent      charged to Mom  900.00
+  Shopping  Ann x4
+  Total                     900.00
+
+Shares, with an hour worth 20.00
+  Who              Cash    Hours  Time credit  Burden  Load
+  Mom  500.00 of 500.00
+  Ann  120.00 of 200.00  8 of 20       160.00  280.00   47%
+  Ben  280.00 of 520.00   0 of 4         0.00  280.00   47%
+
+Settling payments
+  Ben pays Mom  280.00
+  Ann pays Mom  120.00
+
+Uncovered needs
+  Lift chair  optional  1,500.00  not enough money
+
+Money offered and not spent: 320.00
+```
+
+Mom's money is spent first. Ann lives nearby, so she does the shopping, and her eight hours count as
+160.00. Ben pays more of the rent, so that each of them gives the same part of what they offered.
+The rent comes out of Mom's account, so they both pay her.
+
+The `-` reads standard input, and you can give a file's name instead. For a fuller month,
+`tmp/main examples/february.json` prints [examples/february.txt](examples/february.txt). The exit
+code is 0 if every essential need is covered, 1 if one isn't, and 2 for bad input or failed output.
+
+## Planning a month
+A household has these fields. Money and hours have up to two decimal places. An amount can be up to
+1,000,000,000, and hours and `times` can be up to 744, the hours in a month.
 
 | Field | Meaning |
 |-|-|
-| `month`, `hour_value` | The month, as `"2027-02"`, and the agreed value of a sibling's hour |
-| `parent` | `name`, and the most `money` that they put in |
-| `siblings` | `name`, the most `money` and `hours` that they offer, any `travel_hours` there and back, and any amount `carried` from last month |
-| `essential`, `optional` | Bills and tasks, with the most important first |
-| a `"type": "bill"` | `name` and `amount` |
-| a `"type": "task"` | `name`, and the `hours` for one occasion. It may have `times` (1 by default), `hire_price` for one occasion, `remote` if it needs no travel, and `only`, a list of the siblings who can do it |
+| `month`, `hour_value` | These are the month, as `"2027-02"`, and the agreed value of a sibling's hour. |
+| `parent` | The parent has a `name`, and the most `money` that they put in. |
+| `siblings` | Each has a `name`, and the most `money` and `hours` that they offer. They may have `travel_hours` there and back, and an amount `carried` from last month. |
+| `essential`, `optional` | Each is a list of bills and tasks, with the most important first. |
+| `"type": "bill"` | A bill has a `name` and an `amount`. |
+| `"type": "task"` | A task has a `name`, and the `hours` for one occasion. It may have `times` (1 by default), a `hire_price` for one occasion, `remote` if it needs no travel, and `only`, a list of the siblings who can do it. |
 
-A bill or hired help is charged to the parent's account, unless its `paid_by` names a sibling.
+A bill or hired help is charged to the parent's account, unless its `paid_by` names a sibling. An
+offer limits what someone is out of pocket after the settling payments. Until those are made, the
+bills on their account can come to more.
 
-## How the plan is made
+The plan is made in three steps.
 1. Needs are covered in order, the essential ones first. Earlier tasks are reassigned or hired out
-   if that makes room for a later need.
-2. The parent's money is spent first. A sibling's *burden* is their cash plus the value of their
-   hours, travel included. Their *load* is that plus what they carried in, as a part of all that
-   they offered, so it can be negative or over 100%. Cash is split to make the loads even.
-3. Tasks are shifted among the siblings and hired help while that makes the loads lighter or more
-   even. Then a search saves any hours or money that it can without asking more of anyone. This
-   finds a good arrangement, which isn't always the best, and can depend on the siblings' order.
-   - Help that costs less than the time that it saves, with travel, is never passed over to spare
-     the parent's money, unless that's held for an uncovered essential need. Dearer help is weighed
-     against the parent's load too.
-   - Nothing is hired if a sibling who may do it has the hours left, and doing it would lower
-     someone's burden and raise nobody's. The parent's cash counts as a burden here.
-   - With amounts carried, the tasks are also arranged as if nothing were, and the plan does at
-     least as well as leaving them there, unless the search gave up on a need.
+   if that makes room for a later need. While an essential need that has a price is uncovered, the
+   money that's left is *held* for it, and optional needs get none.
+2. The parent's money is spent first, and the siblings' cash is split to make their loads even. A
+   sibling's *burden* is their cash plus the value of their hours, with travel. Their *load* is that
+   plus what they carried in, as a part of all that they offered. It can be negative or over 100%.
+3. Tasks are shifted among the siblings and hired help to make the loads lighter and more even.
+   Unless money is held, the parent's spare money hires help that costs less than the time that it
+   saves. Dearer help is weighed against everyone's load, the parent's included. Nothing is hired if
+   a sibling could do it instead, lowering someone's burden and raising nobody's.
 
-Fitting tasks into hours is a hard search. Random families of up to four siblings and ten kinds of
-task nearly always get an exact answer in well under a second. When offers are tight, the search may
-give up on a need, as it did for 3 of 6,000 such families, and for 20 of 400 with six siblings and
-16 tasks. With tasks that come up several times a day, it was about 1 in 100. The plan then says so,
-and `--effort 10` searches ten times as long. Hundreds of tasks that barely fit can take a minute,
-and past about 1,000 the search can give up at any effort. Step 3 can run out of effort too, without
-saying so. With 12 siblings and 60 tasks, it missed a swap that would save time or money in 7 of 25
-plans, and in 11 of 25 with amounts carried. It missed none with six siblings and 16 tasks.
+### What the search may miss
+A family of up to four siblings and ten kinds of task nearly always gets its plan in well under a
+second. But fitting tasks into hours is hard, so keep these limits in mind.
+- The search may give up on a need when offers are tight, most often with many siblings or with
+  tasks that come up several times a day. The plan then says so, and if that need is essential, no
+  optional need is covered at all. `--effort 10` searches ten times as long.
+- Hundreds of tasks that barely fit can take a minute, and past about 1,000 the search can give up
+  at any effort.
+- Step 3 finds a good arrangement, which isn't always the best, and can depend on the order in which
+  the siblings are listed. With a dozen siblings and 60 tasks, it can run out of effort and miss a
+  swap that would save time or money. The plan doesn't say when that happens.
+- If the search gives up on a need, amounts that are carried may change what's covered, or leave the
+  loads less even than if they had been ignored when the tasks were handed out.
 
 ## Closing a month
-    tmp/main examples/march.json --close examples/march-record.json
+At the end of the month, write a record of what really happened. This is the one for the household
+in [examples/march.json](examples/march.json), where Ann began 200.00 ahead of Ben.
 
-That prints the closing statement in [examples/march.txt](examples/march.txt), with the same exit
-codes as a plan. The [record](examples/march-record.json) says what really happened. It has the
-household's `month`, an optional [`repay`](#repaying-in-cash), and up to three lists:
+```json
+{
+  "month": "2027-03",
+  "paid": [
+    {"need": "Rent", "by": "Mom", "amount": 900},
+    {"need": "Pills", "by": "Ann", "amount": 70},
+    {"need": "Pills", "by": "Ann", "amount": 60},
+    {"need": "Shopping", "by": "Ben", "amount": 70}
+  ],
+  "done": [
+    {"need": "Shopping", "by": "Ann", "times": 3}
+  ],
+  "sent": [
+    {"from": "Ben", "to": "Mom", "amount": 300}
+  ]
+}
+```
 
-| List | Each entry |
+Pass the record with `--close`, and the command prints a closing statement, with the same exit codes
+as a plan. **Only the last `--close` counts.** An earlier one is ignored without a warning, so put
+everyone's entries in one record.
+
+```sh
+tmp/main examples/march.json --close examples/march-record.json
+```
+```text
+Closing statement for Mom, 2027-03
+
+Covered needs
+  Rent      Mom paid 900.00                      900.00
+  Pills     Ann paid 130.00, listed at 100.00    130.00
+  Shopping  Ann x3, hired x1, Ben paid 70.00      70.00
+  Total                                        1,100.00
+
+Shares, with an hour worth 20.00
+  Who                Cash    Hours  Time credit  Burden  Carried  Load
+  Mom    500.00 of 500.00
+  Ann      0.00 of 200.00  6 of 20       120.00  120.00   200.00   53%
+  Ben  600.00 of 1,000.00  0 of 10         0.00  600.00  -200.00   33%
+
+Settling payments
+  Ben pays Ann  130.00
+  Ben pays Mom  100.00
+
+Uncovered needs
+  Cable  optional  50.00  not recorded
+
+Money offered and not spent: 600.00
+
+Carried to next month
+  Ann   80.00
+  Ben  -80.00
+```
+
+A record has the household's `month`, an optional [`repay`](#repaying-in-cash), and up to three
+lists.
+
+| List | Meaning |
 |-|-|
-| `paid` | `need`, `by` (anyone in the family) and the total `amount`. For a task this is hired help, with `times` (1 by default) |
-| `done` | `need` (a task), `by` (a sibling), `times` (1 by default) and the total `hours` with travel. Without `hours`, they're counted as in a plan |
-| `sent` | `from`, `to` and `amount`, for money that has already passed between two people in the family |
+| `paid` | Each entry has the `need`, who it was paid `by` (anyone in the family) and the total `amount`. For a task this is hired help, and may have `times` (1 by default). |
+| `done` | Each has the `need` (a task) and who it was done `by` (a sibling). It may have `times` (1 by default) and the total `hours` with travel, which are otherwise counted as in a plan. |
+| `sent` | Each has `from`, `to` and `amount`, for money that has already passed between two people in the family. |
 
 Entries add up. They may go against `only`, `paid_by`, a listed price or the hours that someone
 offered, and every hour earns credit. Cash is split as in a plan, and the settling payments allow
-for what was paid and sent. Whatever is missing is "not recorded".
+for what was paid and sent. Whatever is missing is listed as "not recorded".
 
 A bill with anything paid is covered, since it may have come in lower. If the total differs from the
-household's amount, that amount follows who paid, as in "Ann paid 130.00, listed at 100.00". A bill
-whose entries add up to 0.00 is treated as having none, unless it's listed at 0.
+household's amount, the statement shows both, as it does for the pills above. A bill whose entries
+add up to 0.00 is treated as having none, unless it's listed at 0.
 
-A record is refused if it's for another month, names an unknown need or person, or uses a name that
-two needs share. It's also refused if a task is done and hired more often than its `times`, if one
-sibling has over 744 hours, or if more was paid than the whole family offered.
-
-One visit can't earn both time and cash. If a task has both hours and money above zero in total, the
-record is refused unless at least one occasion is recorded as done and one as hired. A visit's
-expenses, such as fuel or parking, belong in a bill of their own.
+A record is refused for the first of these mistakes that it has.
+1. It's for another month, or an entry names an unknown need or person, uses a name that two needs
+   share, or doesn't fit its list.
+2. A task is done and hired more often than its `times`, or one visit would earn both time and cash.
+   A task that has both hours and money above zero needs at least one occasion that was done and one
+   that was hired. A visit's expenses, such as fuel or parking, belong in a bill of their own.
+3. One sibling has over 744 hours.
+4. More was paid than the whole family offered.
 
 ### Carrying forward
-The statement ends with an amount for each sibling: what they carried in, plus their burden, less
-their fair part, and then moved toward zero by any repayments. Fair parts divide the siblings' total
-burden by the value of all that each offered. If those offers are worth nothing, everyone carries
-out what they carried in.
+The statement ends with an amount for each sibling. It's what they carried in, plus their burden,
+less their fair part, and then moved toward zero by any repayments. Fair parts divide the siblings'
+total burden by the value of all that each offered. If those offers are worth nothing, everyone
+carries out what they carried in, whatever hours they gave.
 
 Copy each amount, without its commas, into next month's household as that sibling's `carried`. It's
 positive for someone who is ahead and negative for someone who is behind, up to 1,000,000,000 either
@@ -94,18 +192,28 @@ way, and the amounts have to add up to zero. Whoever is behind then gets more of
 within their offer. The amount itself is paid out only if a record asks for that.
 
 ### Repaying in cash
-Give the record an amount such as `"repay": 150`, which is 0 by default. Each sibling who is behind
-then repays what they're behind by, up to `repay` each. They never go past the money that they
-offered, counting what they contribute this month. The siblings who are ahead share the total in
-proportion to how far ahead each is, and the parent takes no part.
+Give the record an amount as `repay`, which is 0 by default. Each sibling who is behind then repays
+what they're behind by, up to `repay` each. They never go past the money that they offered, counting
+what they contribute this month. The siblings who are ahead share the total in proportion to how far
+ahead each is, and the parent takes no part. With `"repay": 50` added to March's record, the
+statement ends like this.
 
-    Repayments
-      Ben repays Ann  150.00
-      Cy repays Ann   150.00
+```sh
+sed 's/"month"/"repay": 50, "month"/' examples/march-record.json |
+  tmp/main examples/march.json --close - | tail -n 6
+```
+```text
+Repayments
+  Ben repays Ann  50.00
 
-This section comes just before "Carried to next month", which shows what's left. If nothing is
-repaid, it's left out. Repayments are made on top of the settling payments, and change nothing else
-in the statement. Don't list one under `sent`, or the settling payments will give it back.
+Carried to next month
+  Ann   30.00
+  Ben  -30.00
+```
+
+If nothing is repaid, that section is left out. Repayments are made on top of the settling payments,
+and change nothing in the statement but what's carried. Don't list one under `sent`, or the settling
+payments will give it back.
 
 ## As a library
 In your own project, run `stet add DIR family/parent_care`, where DIR is this folder.
@@ -126,91 +234,57 @@ You can also build a `Household` or a `Record` directly. A `Plan` has `coverage`
 those, `repayments` and `carried_out`, and `parent_care.statement_text` writes it out.
 [parent_care.stet](parent_care.stet) lists all that you can use.
 
-## What's proved
-Once its file is read, a household is refused exactly when two people share a name, `paid_by` names
-someone outside the family, `only` names someone who isn't a sibling, or what's carried doesn't add
-up to zero. These hold for every plan, whatever is carried:
-- Contributions equal the covered bills and hired help, to the cent, and the parent's go first.
-- Nobody, the parent included, contributes more money than they offered, or less than nothing. Until
-  the payments are made, the bills that are charged to someone's account can come to more.
-- A sibling's time credit is the value of the tasks that they're given, with travel, to the nearest
-  cent. Hired help earns nobody any time.
-- No sibling contributes cash while another who has money left has a lighter load, give or take a
-  cent each.
-- After the settling payments, everyone is out of pocket by exactly their contribution.
-- Each payment is above zero, and goes from someone who owes to someone who is owed. Nobody both
-  sends and receives, or sends more in all than they offered.
-- `uncovered()` lists just the needs that have an uncovered occasion.
-
-Once both files are read, closing a month is refused exactly when the household would be, or for a
-reason in "Closing a month", or for an entry that doesn't fit its form. These hold for every
-statement:
-- Contributions equal what the record lists as paid, to the cent, and the parent's go first. Nobody
-  contributes more money than they offered, or less than nothing.
-- A sibling's time credit is the value of all their recorded hours, to the nearest cent, and cash is
-  split as evenly as in a plan.
-- Whatever isn't recorded as done or paid for is uncovered. A bill is covered exactly when some
-  money was paid for it, even less than its amount. One that's listed at 0 needs only an entry.
-- No task is recorded more often than its `times`, and a task earns both time and cash only if one
-  occasion is recorded as done and another as hired. An entry with `times` of 0 isn't counted, so
-  with one of each, it can still add hours or money to that task.
-- After the settling payments, and what was already paid and sent, everyone is out of pocket by
-  exactly their contribution. Each settling payment is above zero, and nobody both sends and
-  receives one.
-- The amounts carried to next month add up to zero. Before repayments, each is what was carried in,
-  plus the burden, less a fair part, and any two fair parts are in proportion to the offers, give or
-  take a cent each. If the offers are worth nothing, each is what was carried in.
-- Each amount then moves toward zero by exactly what that sibling repays or is repaid, and never
-  past it. Each repayment is above zero, and goes from a sibling who is behind to one who is ahead.
-- A sibling who is behind repays all that they're behind by, but no more than `repay`, and no more
-  than the money that they offered less their contribution.
-- Any two who are ahead are repaid in proportion to how far ahead each is, give or take a cent each.
-- With the settling payments and repayments all made, no sibling is out of pocket by more than they
-  offered.
-- `repay` doesn't change the needs that are covered, the shares or the settling payments.
-
-Once the command has printed a plan or a statement, its exit code is 0 if every essential need is
-covered, and 1 if not, whatever the reason. It multiplies the search's effort by `--effort`.
+## What's proved and what's tested
+### Proved
+The compiler proves these rules for every plan and statement. The claims are at the top of `make` in
+[src/plan.stet](src/plan.stet) and `close` in [src/statement.stet](src/statement.stet).
+- Contributions equal the covered bills and hired help to the cent, or in a statement what was
+  recorded as paid. The parent's go first, and nobody contributes more money than they offered.
+- A sibling's time credit is the value of the hours that they're given or that are recorded for
+  them, to the nearest cent. No sibling contributes cash while another who has money left has a
+  lighter load, give or take a cent each.
+- The settling payments leave everyone out of pocket by exactly their contribution. Each is above
+  zero, and nobody both sends and receives one.
+- In a statement, whatever isn't recorded is uncovered, and a bill that's listed above 0 is covered
+  exactly when some money was paid for it. A task earns both time and cash only if one occasion was
+  done and another hired, though an entry with `times` of 0 can then add more of either.
+- The amounts to carry add up to zero, and they and the repayments are worked out as described
+  above, give or take a cent each in the proportions. With every payment and repayment made, no
+  sibling is out of pocket by more than they offered.
+- Once its JSON is read, a household is refused exactly when two people share a name, `paid_by`
+  names someone outside the family, `only` names someone who isn't a sibling, or what's carried
+  doesn't add up to zero. A record is refused exactly when it has one of the mistakes above.
+- Once a plan or a statement is printed, the exit code is 0 exactly when every essential need is
+  covered.
 
 ### Checked on every call
-The search isn't proved, so its answer is checked, and a bug that broke one of these rules would
-stop the program. It's proved that no plan is returned unless:
+The search isn't proved, so each plan is checked against these rules, and a bug that broke one would
+stop the program. It's proved that no plan is returned without passing.
 - Nobody has more hours than they offered, and the spending is within what was offered.
-- Each occasion of each need is counted once: done by a sibling, paid for, or uncovered. A need has
-  a reason exactly when some of it is uncovered.
-- A task with `only` goes to no other sibling, though it may be hired out. A task with no price
-  isn't hired out, and nobody works off a bill.
-- Each essential need is covered as fully as it was before the optional needs were looked at.
-- No uncovered essential need would fit in the hours or money that are left, even with every
-  optional need dropped.
-- Optional needs get no money while an essential need with a price is uncovered, and get nothing at
-  all if the plan says that the search gave up on an essential need. That the held money isn't used
-  to hire out an essential task, to free hours for an optional one, is only tested.
-- Unless it's held back in one of those ways, no uncovered optional need would fit in what's left.
-- Unless an essential need with a price is uncovered, no sibling has an occasion that the parent's
-  unspent money could hire for less than that sibling's time is worth.
-
-"Would fit" means with the other tasks left where they are. Whether moving them would make room is
-only tested.
+- Each occasion is counted once, as done, paid for or uncovered, and only in a way that the need's
+  `only` and price allow.
+- Optional needs never displace an essential one. No money is spent on them while it's held, and
+  they get nothing at all once the search has given up on an essential need.
+- No uncovered need would fit in what's left and isn't held back, with the other tasks where they
+  are. For an essential need, that's so even with every optional need dropped.
+- Unless money is held, no sibling has an occasion that the parent's unspent money could hire for
+  less than that sibling's time is worth.
 
 ### Only tested
-- That no sound household or record stops the program, at one of those checks or elsewhere.
-- Against a model that tries everything, on small families: that needs are covered in their order,
-  that no rearranging would fit in a need that's said to have no room (short of spending money
-  that's held), that the reasons are the right ones, that the least is spent while money is held,
-  and that no hours or money could be saved without adding to someone's hours or to the spending.
-- Who does which task, and what's hired. The proofs would allow one sibling to do it all, within
+- Plans for small families are compared with a model that tries everything. It checks that needs are
+  covered in their order, that no rearranging would fit in one that's said to have no room, and that
+  the reasons are right. It also checks that the least is spent while money is held, and that no
+  hours or money could be saved for free.
+- Who does which task is only tested, and the proofs would allow one sibling to do it all within
   their offer. On small families, about 99 plans in 100 come close to the best balance.
-- On small families, that cheap help is also hired when the parent can pay only a part, if that
-  lowers a sibling's burden and raises no other's, and that nothing is hired where a sibling's doing
-  it would only lower burdens.
-- That what's carried doesn't change which needs are covered, unless the search gave up, and that on
-  small families it leaves no hours or money that could be saved for free.
-- On small families, that a plan with amounts carried does as well as leaving the tasks where they'd
-  be with none. It may not if the search gave up on a need.
-- Who gets an odd cent, the order of the repayments, and a statement's list of who did and who paid
-  what for each need, with a bill's listed amount. Printed statements are compared with a model,
-  over runs of several months.
-- That a higher `--effort` finds more, and that another project can add the library and call it.
-- Reading the JSON, the printed plan and statement, and the messages and exit code for bad input or
-  failed output.
+- Tests on small families show that needless help isn't hired, that cheap help which relieves the
+  siblings is hired even when the parent can pay only a part, and that carrying an amount neither
+  changes what's covered nor makes a plan worse.
+- Printed statements are compared with a model over runs of several months. That covers who gets an
+  odd cent, the order of the repayments, and who is shown as paying for each need.
+- Other tests cover reading the JSON, the printed text, the messages and which mistake is named
+  first, `--effort`, the library's use from another project, and the examples on this page. That no
+  valid household or record stops the program is also only tested.
+
+Run `stet prove` and `stet test --scripts` to check all of this. [NOTES.md](NOTES.md) has the rules
+that every change has to keep, and some finer points that aren't given here.
