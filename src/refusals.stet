@@ -69,7 +69,7 @@ internal fn Record.check(self, family: Household) -> Totals fails Mistake {
   ledger = Ledger.new(self)
   check_occasions(ledger, family.essential)
   check_occasions(ledger, family.optional)
-  hours = @hours_given(family)
+  hours = @hours_from(ledger.done, family)
   spent: Money = @paid.sum(entry => entry.amount)
   if spent > family.funds() { fail Mistake.overspent(spent - family.funds()) }
   Totals { ledger, hours, spent }
@@ -137,11 +137,15 @@ fn need_named(name: Text, needs: Map<Text, List<Need>>, entry: Place) -> read Ne
 
 // Fails if a task has more occasions recorded than it has, or one that earns both time and cash.
 fn check_occasions(ledger: Ledger, needs: [Need]) fails Mistake {
-  claim succeeds == every need in needs { ledger.actual.has_sound_occasions(need) }
+  claim succeeds
+    == every need in needs { need is :bill(_) or ledger.actual.has_sound_occasions(need) }
 
   for at, need in needs {
-    invariant every earlier in needs[..at] { ledger.actual.has_sound_occasions(earlier) }
+    invariant every earlier in needs[..at] {
+      earlier is :bill(_) or ledger.actual.has_sound_occasions(earlier)
+    }
 
+    if need is :bill(_) { continue }  // It counts once at most, and nobody works one off.
     tally = ledger.tally(need)
     hired = tally.times_paid()
     made = tally.times_done()
@@ -156,7 +160,7 @@ fn check_occasions(ledger: Ledger, needs: [Need]) fails Mistake {
 }
 
 // Each sibling's hours, in the household's order. Fails if one has more than there are in a month.
-// The entries have to have passed their check.
+// The entries have to have passed their check. Only the library's users call this.
 pub fn Record.hours_given(self, family: Household) -> List<Hours> fails Mistake {
   claim succeeds == @is_within_hours(family)
   claim if succeeds {
@@ -165,7 +169,23 @@ pub fn Record.hours_given(self, family: Household) -> List<Hours> fails Mistake 
     }
   }
 
-  done = @done.group_by(entry => entry.need)
+  @hours_from(@done.group_by(entry => entry.need), family)
+}
+
+// `done` is the record's own list, grouped by need.
+fn Record.hours_from(self, done: Map<Text, List<Done>>, family: Household) -> List<Hours>
+    fails Mistake {
+  proved require every name: Text {
+    (done.get(name) else []) == @done.filter(entry => entry.need == name)
+  }
+
+  claim succeeds == @is_within_hours(family)
+  claim if succeeds {
+    result.size == family.siblings.size and every at in 0..result.size {
+      result[at].units == @hundredths_given(family.siblings[at], family)
+    }
+  }
+
   needs = family.needs()
   var totals = List<Hours>()
   for at, sibling in family.siblings {

@@ -87,6 +87,9 @@ test "a record can be built directly, and each part of its statement can be read
     sent: [Sent { from: "Mom", to: "Ben", amount: 30 }],
   }
 
+  expect actual.check_entries(family) succeeds
+  expect actual.hours_given(family) == [0, 4]
+
   closed = parent_care.close_month(family, actual)
   expect closed.parent_cash == 30
   expect closed.coverage[0].spending == [Spending { by: "Ben", amount: 60 }]
