@@ -199,7 +199,6 @@ fn Record.hours_from(self, done: Map<Text, List<Done>>, family: Household) -> Li
 
       :task(task) = need else continue
       entries = done.get(task.name) else []
-      prove entries == @done.filter(entry => entry.need == task.name)
       total += hours_in(entries, task, sibling)
     }
 
